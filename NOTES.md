@@ -1,0 +1,16 @@
+# Notes
+
+## Open questions about the spec
+- **Which thermal model?** The spec names none. The program uses the top-oil and hot-spot equations of IEEE C57.91, clause 7, and that guide's aging curve for insulation that ages normally at 110 °C. Older paper, rated at 95 °C, ages faster than the program assumes.
+- **When does an outage begin?** At its profile's first hour. The program doesn't look for the worst hour of the day, so a profile that starts at midnight rates a short outage at night.
+- **What is the starting state?** The temperatures that the transformer settles at under its load before the outage. That load is an optional column, and is nameplate without it.
+- **How large are the allowance and the searched range?** Both are options. The defaults are 180 hours, which is 0.1% of the guide's normal life, and 0 to 3000 per mille.
+- **May transformers of one class have different constants?** Yes. Each is rated by its own, and only those whose constants agree share trajectories.
+- **What does the memory budget cover?** The remembered trajectories and their bookkeeping. It leaves out the input files and the program itself.
+
+## Rules that must always hold
+1. A printed load is safe: all through the window, the hot-spot stays under its limit and the lost life fits the allowance.
+2. A printed load is the highest in the searched range that passes both tests. One per mille more fails a test, unless the load is the top of the range.
+3. For one transformer and profile, a longer window never shows a higher load.
+4. A remembered trajectory is reused only for the same design class, profile, starting state and load, so the budget never changes a table.
+5. The memory budget is never exceeded.
