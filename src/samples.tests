@@ -1,0 +1,15 @@
+// Transformers and weather for the tests.
+import ./thermal { Celsius, Constants }
+
+// At nameplate in air at 30 °C, its hot-spot is at 110 °C.
+pub const pole = Constants {
+  top_oil_rise: 55.0,
+  hot_spot_rise: 25.0,
+  loss_ratio: 4.0,
+  oil_exponent: 0.8,
+  winding_exponent: 0.8,
+  oil_time_hours: 3.0,
+  winding_time_minutes: 5.0,
+}
+
+pub fn steady_air(celsius: Celsius, hours: Size) -> List<Celsius> { List.filled(hours, celsius) }

@@ -1,0 +1,91 @@
+// How a transformer heats and ages under load, by the equations of IEEE C57.91, clause 7.
+
+// A load, in thousandths of nameplate.
+pub type Load = Int where it >= 0, "must be 0 or more"
+pub const nameplate = 1000
+
+// The guide's aging curve takes absolute zero as -273 °C, and not as -273.15.
+const zero_celsius_in_kelvins = 273.0
+const normal_aging_kelvins = 383.0  // At 110 °C, insulation loses an hour of life in an hour.
+const aging_constant = 15_000.0
+
+pub type Positive = F64 where 0.0 < it <= F64.max_value(), "must be a number above 0"
+pub type Celsius = F64 where -273.0 < it <= F64.max_value(), "must be a temperature above -273"
+
+// A transformer's thermal constants.
+pub data Constants {
+  top_oil_rise: Positive,   // kelvins over ambient, at nameplate
+  hot_spot_rise: Positive,  // kelvins over top oil, at nameplate
+  loss_ratio: Positive,     // the load loss at nameplate, divided by the no-load loss
+  oil_exponent: Positive,
+  winding_exponent: Positive,
+  oil_time_hours: Positive,
+  winding_time_minutes: Positive,
+}
+
+// The thermal state: the top oil's rise over ambient, and the hot-spot's rise over top oil.
+data Rises { top_oil: F64, hot_spot: F64 }
+Rises is vector
+
+fn Rises.times(self, other: Rises) -> Rises {
+  Rises { top_oil: @top_oil * other.top_oil, hot_spot: @hot_spot * other.hot_spot }
+}
+
+fn Rises.total(self) -> F64 { @top_oil + @hot_spot }
+
+// One hour of an outage: its highest hot-spot temperature in °C, and the hours of insulation life
+// lost from the start of the outage to the end of this hour.
+pub data Hour { hot_spot: F64, life_lost: F64 }
+pub type Trajectory = List<Hour>
+
+// The state that a transformer settles at under a constant load.
+fn Constants.steady_rises(self, load: Load) -> Rises {
+  per_unit = F64(load) / F64(nameplate)
+  squared = per_unit * per_unit
+  losses = (squared * @loss_ratio + 1.0) / (@loss_ratio + 1.0)
+  Rises {
+    top_oil: @top_oil_rise * losses.pow(@oil_exponent),
+    hot_spot: @hot_spot_rise * squared.pow(@winding_exponent),
+  }
+}
+
+// The share of each rise's distance from its steady value that is still left after an hour.
+fn Constants.hourly_decay(self) -> Rises {
+  Rises { top_oil: (-1.0 / @oil_time_hours).exp(), hot_spot: (-60.0 / @winding_time_minutes).exp() }
+}
+
+// The hours of life that insulation loses in one hour at this temperature.
+fn aging_rate(hot_spot: F64) -> F64 {
+  kelvins = hot_spot + zero_celsius_in_kelvins
+  (aging_constant / normal_aging_kelvins - aging_constant / kelvins).exp()
+}
+
+// Simulates an outage of one hour for each ambient temperature, in which a transformer that had
+// settled at `prior_load` carries `load`.
+pub fn simulate_outage(
+  constants: Constants,
+  ambient: [Celsius],
+  prior_load: Load,
+  load: Load,
+) -> Trajectory {
+  claim result.size == ambient.size
+
+  decay = constants.hourly_decay()
+  gain = constants.steady_rises(load) * (1.0 - decay)
+  var rises = constants.steady_rises(prior_load), life_lost = 0.0
+  var hours = List<Hour>()
+  hours.reserve(ambient.size)
+  for air in ambient {
+    next = rises * decay + gain
+
+    // Both rises move the same way from a steady state, so an hour is hottest at one of its ends.
+    // If the step overflowed, this keeps its NaN, which is under no limit.
+    peak = if next.total() <= rises.total() { rises } else { next }
+    hot_spot = air + peak.total()
+    life_lost += aging_rate(hot_spot)
+    hours.push(Hour { hot_spot, life_lost })
+    rises = next
+  }
+
+  hours
+}
