@@ -1,0 +1,56 @@
+import sim
+import tasks
+import ./samples { pole, steady_air }
+
+const designs: List<Constants> = [pole, Constants { ..pole, top_oil_rise: 45.0 }]
+const profiles: List<Ambient> = [steady_air(30.0, 24), steady_air(-5.0, 24)]
+const outage = Outage { design: 0, profile: 0, prior_load: 1000 }
+
+// With two values for each part of a key, requests often differ in just one part.
+type Choice = Int where 0 <= it <= 1
+data Request { design: Choice, profile: Choice, prior_load: Choice, load: Choice }
+type SmallBudget = Int where 0 <= it <= 20_000
+
+test "a remembered trajectory equals a fresh one" (requests: List<Request>, budget: SmallBudget) {
+  var simulator = Simulator.new(designs, profiles, budget)
+  for request in requests {
+    (prior_load, load) = (request.prior_load * 800, request.load * 800)
+    asked = Outage { design: request.design, profile: request.profile, prior_load }
+    expect simulator.trajectory(asked, load)
+      == simulate_outage(designs[asked.design], profiles[asked.profile], prior_load, load)
+    expect simulator.bytes_used() <= budget
+  }
+}
+
+test "a full budget forgets the trajectory that was used longest ago" {
+  var simulator = Simulator.new(designs, profiles, 2 * trajectory_bytes)
+  for load in [1, 2, 1, 3, 1] { _ = simulator.trajectory(outage, load) }
+  expect (simulator.simulated, simulator.reused) == (3, 2)
+
+  _ = simulator.trajectory(outage, 2)
+  expect simulator.simulated == 4
+}
+
+test "a budget too small for one trajectory keeps none" {
+  var simulator = Simulator.new(designs, profiles, each(0, trajectory_bytes - 1))
+  for _ in 0..2 { _ = simulator.trajectory(outage, 1500) }
+  expect (simulator.reused, simulator.bytes_used()) == (0, 0)
+}
+
+fn fill_within(memory: Size, budget: Size) -> Int {
+  tasks.isolated(limits: tasks.Limits { memory }, () => {
+    var simulator = Simulator.new(designs, profiles, budget)
+    for load in 0..2 * budget / trajectory_bytes { _ = simulator.trajectory(outage, load) }
+    simulator.bytes_used()
+  })
+}
+
+// Just past a power of two, the cache's tables have the most spare room.
+test "the memory that's really allocated fits the budget" {
+  budget = each(1024, 1025, 1537, 4097) * trajectory_bytes
+  expect fill_within(memory: budget, budget) == budget
+
+  // This shows that the limit would notice.
+  sim.allow_panics(1)
+  expect fill_within(memory: budget / 4, budget) fails tasks.StopReport { .. }
+}
