@@ -38,6 +38,13 @@ pub fn Simulator.new(
 
 pub fn Simulator.bytes_used(self) -> Int { @cache.entries.size * trajectory_bytes }
 
+// True if the outage's design and profile are known, and the profile lasts this many hours.
+pub fn Simulator.covers(self, outage: Outage, hours: Size) -> Bool {
+  outage.design < @designs.size
+    and outage.profile < @profiles.size
+    and hours <= @profiles[outage.profile].size
+}
+
 pub fn Simulator.trajectory(edit self, outage: Outage, load: Load) -> Trajectory {
   require outage.design < @designs.size, outage.profile < @profiles.size
 
