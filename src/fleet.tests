@@ -1,0 +1,67 @@
+import ./samples { fleet_header, pole }
+
+const pole_cells = "55,25,4,0.8,0.8,3,5"
+
+fn parse_rows(rows: [Text]) -> Fleet { parse("{fleet_header}\n{rows.join("\n")}\n") }
+
+fn problem_in(text: Str) -> Text {
+  _ = parse(text) catch e { return "{e}" }
+  "no problem"
+}
+
+test "each column goes to its own field" {
+  fleet = parse("{fleet_header},prior_load\nT1,pole,55,25,4,0.8,0.9,3,5,140,750\n")
+  expect fleet.designs == [Constants { ..pole, winding_exponent: 0.9 }]
+  expect fleet.transformers
+    == [Transformer { id: "T1", class: "pole", design: 0, hot_spot_limit: 140.0, prior_load: 750 }]
+}
+
+test "without a prior load, a transformer starts from nameplate" {
+  expect parse_rows(["T1,pole,{pole_cells},140"]).transformers[0].prior_load == 1000
+}
+
+test "a spreadsheet's export is read" {
+  header = "\u{feff}Feeder, {fleet_header.upper_ascii()}"
+  fleet = parse("{header}\r\nnorth, T1 ,pole,{pole_cells}, 140\r\n,,,,,,,,,,\r\n")
+  expect fleet.transformers.map(transformer => transformer.id) == ["T1"]
+}
+
+test "a design is shared within a class, whatever the limits, and never between classes" {
+  fleet =
+    parse_rows(["A,pole,{pole_cells},140", "B,pad,{pole_cells},140", "C,pole,{pole_cells},160"])
+  expect fleet.transformers.map(transformer => transformer.design) == [0, 1, 0]
+}
+
+test "a transformer that differs from its class in any constant has its own design" {
+  var cells: List<Text> = pole_cells.split(',').map(cell => copy cell)
+  cells[each(0..7)] = "1.5"
+  fleet = parse_rows(["A,pole,{pole_cells},140", "B,pole,{cells.join(",")},140"])
+  expect fleet.transformers[1].design == 1 and fleet.designs[1] != pole
+}
+
+test "a constant has to be a number above 0" {
+  bad = each("0", "-1", "nan", "inf", "1e999", "", "hot")
+  expect parse_rows(["A,pole,55,25,4,0.8,0.8,{bad},5,140"]) fails csv.RecordError {
+    column: "oil_time_hours",
+    line: 2,
+    ..,
+  }
+}
+
+test "a mistake is reported with its place" {
+  row = "A,pole,{pole_cells},140"
+  expect problem_in("{fleet_header}\n") == "there are no transformers"
+  expect problem_in("{fleet_header}\n{row}\n{row}\n")
+    == "id: is the same as an earlier transformer's, on line 3"
+  expect problem_in("{fleet_header}\nA, ,{pole_cells},140\n") == "class: can't be blank, on line 2"
+  expect problem_in("{fleet_header}\nA,pole\n")
+    == "a row has a different number of cells than the header, on line 2"
+  expect problem_in("{fleet_header},prior_load\n{row},0.75\n")
+    == "prior_load: must be a whole number, on line 2"
+  expect problem_in("{fleet_header},prior_load\n{row},-1\n")
+    == "prior_load: must be 0 or more, on line 2"
+  expect problem_in("{fleet_header},prior_load\n{row},\n")
+    == "prior_load: is empty, but must be a whole number, on line 2"
+  expect problem_in("id,class\nA,pole\n")
+    == "top_oil_rise: there's no column with this name, on line 2"
+}
