@@ -1,0 +1,53 @@
+// Reads the file of ambient profiles, which has a row for each hour and a column for each profile.
+import csv
+import ./rating { Window }
+import ./simulator { Ambient }
+import ./thermal { Celsius }
+
+pub data Profile { name: Text, ambient: Ambient }
+
+pub type ProfileError =
+  | bad_header
+  | wrong_hour(expected: Int, line: Int)
+  | bad_temperature(profile: Text, line: Int)
+  | too_short(hours: Int, window: Int)
+
+pub ProfileError is Shown {
+  fn text(self) -> Text {
+    match self {
+      :bad_header => "the header must be `hour`, and then a name for each profile"
+      :wrong_hour(expected, line) => "hour: must be {expected}, on line {line}"
+      :bad_temperature(profile, line) =>
+        "{profile}: must be a temperature above -273, on line {line}"
+      :too_short(hours, window) =>
+        "the profiles last {hours} h, which is less than the {window} h window"
+    }
+  }
+}
+
+fn parse_temperature(cell: Str) -> Celsius? { Celsius.of(try cell.trim().to_float()) }
+
+// Checks the whole file, and returns the hours of each profile that the longest window covers.
+pub fn parse(text: Str, longest: Window) -> List<Profile> {
+  var reader = csv.named_reader(text, ',')
+  reader.rename_columns(name => name.trim())
+  [first, _, ..] = reader.names else fail ProfileError.bad_header
+  if first.lower_ascii() != "hour" or reader.names.any(name => name.is_empty()) {
+    fail ProfileError.bad_header
+  }
+
+  var profiles = reader.names[1..].map(name => Profile { name, ambient: [] }), hours = 0
+  while reader.next() {
+    if reader.row.all(cell => cell.is_blank()) { continue }  // A spreadsheet's blank row is `,,`.
+    hours += 1
+    if reader.row[0].trim().to_int() != hours { fail ProfileError.wrong_hour(hours, reader.line) }
+    for column, edit profile in profiles {
+      celsius = parse_temperature(reader.row[column + 1])
+        else fail ProfileError.bad_temperature(profile.name, reader.line)
+      if profile.ambient.size < longest { profile.ambient.push(celsius) }
+    }
+  }
+
+  if hours < longest { fail ProfileError.too_short(hours, longest) }
+  profiles
+}
