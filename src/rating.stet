@@ -42,3 +42,21 @@ pub fn highest_load(
 
   if passing < range.bottom { none } else { passing }
 }
+
+// One row of a table, with a load for each window.
+pub fn highest_loads(
+  edit simulator: Simulator,
+  outage: Outage,
+  limits: Limits,
+  windows: [Window],
+  range: LoadRange,
+) -> List<Load?> {
+  require windows.all(window => simulator.covers(outage, window))
+
+  var loads = List<Load?>()
+  for window in windows {
+    loads.push(highest_load(edit simulator, outage, limits, window, range))
+  }
+
+  loads
+}
