@@ -38,6 +38,10 @@ pub fn Simulator.new(
 
 pub fn Simulator.bytes_used(self) -> Int { @cache.entries.size * trajectory_bytes }
 
+pub fn Simulator.summary(self) -> Text {
+  "{@simulated} trajectories simulated, {@reused} reused, {@bytes_used()} of {@budget} bytes used"
+}
+
 // True if the outage's design and profile are known, and the profile lasts this many hours.
 pub fn Simulator.covers(self, outage: Outage, hours: Size) -> Bool {
   outage.design < @designs.size
