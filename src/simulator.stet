@@ -25,12 +25,41 @@ pub type Simulator {
   pub readonly reused: Int = 0,
   cache: lru.Lru<Run, Trajectory>,
 }
+  // Each remembered trajectory is the one that its own key would simulate.
+  claim every entry in @cache.entries {
+    entry.key.outage.design < @designs.size
+      and entry.key.outage.profile < @profiles.size
+      and identical(
+        entry.value,
+        fresh_trajectory(@designs, @profiles, entry.key.outage, entry.key.load),
+      )
+  }
+
+  // The memory budget is never exceeded.
+  claim @cache.entries.size * trajectory_bytes <= @budget
+  claim lru.is_well_formed(@cache) and lru.is_within_limits(@cache)
+  claim @cache.max_entries == max(@budget / trajectory_bytes, 1) and @cache.max_weight <= @budget
+
+// What simulating the outage gives, with no cache.
+pub spec fn fresh_trajectory(
+  designs: [Constants],
+  profiles: [Ambient],
+  outage: Outage,
+  load: Load,
+) -> Trajectory {
+  require outage.design < designs.size, outage.profile < profiles.size
+
+  simulate_outage(designs[outage.design], profiles[outage.profile], outage.prior_load, load)
+}
 
 pub fn Simulator.new(
   take designs: List<Constants>,
   take profiles: List<Ambient>,
   budget: Size,
 ) -> Simulator {
+  claim identical(result.designs, old designs) and identical(result.profiles, old profiles)
+  claim result.budget == budget
+
   cache: lru.Lru<Run, Trajectory> =
     lru.Lru.new(max_entries: budget / trajectory_bytes, max_weight: budget)
   Simulator { designs, profiles, budget, cache }
@@ -51,6 +80,10 @@ pub fn Simulator.covers(self, outage: Outage, hours: Size) -> Bool {
 
 pub fn Simulator.trajectory(edit self, outage: Outage, load: Load) -> Trajectory {
   require outage.design < @designs.size, outage.profile < @profiles.size
+
+  claim identical(result, fresh_trajectory(@designs, @profiles, outage, load))
+  claim identical(@designs, old @designs) and identical(@profiles, old @profiles)
+  claim @budget == old @budget
 
   run = Run { outage, load }
   if @cache.find_index(run) is some(index) {
