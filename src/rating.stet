@@ -1,6 +1,6 @@
 // The two tests that a load has to pass, and the search for the highest load that passes them.
-import ./simulator { Outage, Simulator, longest_outage_hours }
-import ./thermal { Celsius, Hour, Load, Positive }
+import ./simulator { Ambient, Outage, Simulator, fresh_trajectory, longest_outage_hours }
+import ./thermal { Celsius, Constants, Hour, Load, Positive }
 
 // The length of an outage, in hours.
 pub type Window = Int where 2 <= it <= longest_outage_hours
@@ -12,6 +12,74 @@ pub data Limits {
 
 // The loads to search, with both ends included.
 pub data LoadRange { bottom: Load, top: Load } where bottom <= top
+
+// What one search asks, in terms that leave out the cache.
+pub spec data Question {
+  designs: List<Constants>,
+  profiles: List<Ambient>,
+  outage: Outage,
+  limits: Limits,
+}
+
+pub spec fn question(simulator: Simulator, outage: Outage, limits: Limits) -> Question {
+  Question { designs: simulator.designs, profiles: simulator.profiles, outage, limits }
+}
+
+// In a fresh simulation, the hot-spot is under its limit and the lost life fits the allowance, in
+// every hour of the window.
+pub spec fn Question.passes(self, window: Int, load: Int) -> Bool {
+  if @outage.design >= @designs.size or @outage.profile >= @profiles.size { return false }
+  if not 0 <= load <= Int.max_value() { return false }
+
+  hours = fresh_trajectory(@designs, @profiles, @outage, load)
+  window <= hours.size and every hour in 0..window {
+    hours[hour].hot_spot < @limits.hot_spot and hours[hour].life_lost <= @limits.allowance
+  }
+}
+
+// The answer passes, and one per mille more fails or is past the range. It's none only if the
+// bottom of the range fails.
+pub spec fn Question.is_answer(self, window: Int, range: LoadRange, answer: Load?) -> Bool {
+  load = answer else return not @passes(window, range.bottom)
+  range.bottom <= load <= range.top
+    and @passes(window, load)
+    and (load == range.top or not @passes(window, load + 1))
+}
+
+// Where bisecting ends, which lets a proof compare the searches of two windows.
+pub spec fn Question.bisect(self, window: Int, passing: Int, ceiling: Int) -> Int {
+  decreases ceiling - passing
+  claim passing <= result <= max(passing, ceiling)
+
+  if passing >= ceiling { return passing }
+  load = ceiling - (ceiling - 1 - passing) / 2
+  if @passes(window, load) {
+    @bisect(window, load, ceiling)
+  } else {
+    @bisect(window, passing, load - 1)
+  }
+}
+
+// The two searches try the same loads until one passes only in the shorter window. From there, the
+// shorter window's search stays above the other. So this holds however the floats round.
+proof fn longer_ends_no_higher(
+  asked: Question,
+  shorter: Int,
+  longer: Int,
+  passing: Int,
+  ceiling: Int,
+) {
+  require shorter <= longer
+  decreases ceiling - passing
+  claim asked.bisect(longer, passing, ceiling) <= asked.bisect(shorter, passing, ceiling)
+
+  if passing < ceiling {
+    load = ceiling - (ceiling - 1 - passing) / 2
+    prove if asked.passes(longer, load) { asked.passes(shorter, load) }
+    longer_ends_no_higher(asked, shorter, longer, load, ceiling)
+    longer_ends_no_higher(asked, shorter, longer, passing, load - 1)
+  }
+}
 
 fn Limits.are_kept(self, hours: [Hour]) -> Bool {
   hours.all(hour => hour.hot_spot < @hot_spot and hour.life_lost <= @allowance)
@@ -29,9 +97,23 @@ pub fn highest_load(
 ) -> Load? {
   require simulator.covers(outage, window)
 
+  spec asked = question(old simulator, outage, limits)
+  claim asked.is_answer(window, range, result)
+  claim (result else range.bottom - 1) == asked.bisect(window, range.bottom - 1, range.top)
+  claim identical(simulator.designs, old simulator.designs)
+  claim identical(simulator.profiles, old simulator.profiles)
+
   // The loads up to `passing` pass, and those above `ceiling` fail.
   var passing = range.bottom - 1, ceiling: Int = range.top
   while passing < ceiling {
+    invariant identical(simulator.designs, old simulator.designs)
+    invariant identical(simulator.profiles, old simulator.profiles)
+    invariant range.bottom - 1 <= passing <= ceiling <= range.top
+    invariant passing < range.bottom or asked.passes(window, passing)
+    invariant ceiling == range.top or not asked.passes(window, ceiling + 1)
+    invariant asked.bisect(window, passing, ceiling)
+      == asked.bisect(window, range.bottom - 1, range.top)
+
     load = ceiling - (ceiling - 1 - passing) / 2
     if limits.are_kept(simulator.trajectory(outage, load)[..window]) {
       passing = load
@@ -53,8 +135,29 @@ pub fn highest_loads(
 ) -> List<Load?> {
   require windows.all(window => simulator.covers(outage, window))
 
+  spec asked = question(old simulator, outage, limits)
+  claim result.size == windows.size
+  claim every i, load in result { asked.is_answer(windows[i], range, load) }
+
+  // A longer window never shows a higher load, nor any load where a shorter one shows none.
+  claim every i in 0..windows.size {
+    every j in 0..windows.size {
+      if windows[i] <= windows[j] { (result[j] else -1) <= (result[i] else -1) }
+    }
+  } by {
+    longer_ends_no_higher(asked, windows[i], windows[j], range.bottom - 1, range.top)
+  }
+
   var loads = List<Load?>()
-  for window in windows {
+  for done, window in windows {
+    invariant identical(simulator.designs, old simulator.designs)
+    invariant identical(simulator.profiles, old simulator.profiles)
+    invariant loads.size == done
+    invariant every i, load in loads {
+      asked.is_answer(windows[i], range, load)
+        and (load else range.bottom - 1) == asked.bisect(windows[i], range.bottom - 1, range.top)
+    }
+
     loads.push(highest_load(edit simulator, outage, limits, window, range))
   }
 
