@@ -37,6 +37,9 @@ pub type Fleet {
   pub readonly designs: List<Constants> = [],
   design_by_key: Map<DesignKey, Size> = Map(),
 }
+  claim every key, design in @design_by_key {
+    design < @designs.size and key.constants == bits_of(@designs[design])
+  }
 
 pub type FleetError = empty | repeated_id(line: Int)
 
@@ -85,6 +88,14 @@ fn Fleet.find_or_add_design(edit self, class: Str, constants: Constants) -> Size
 }
 
 fn Fleet.add(edit self, row: Row) {
+  // No transformer is rated by another's constants, and the earlier ones keep theirs.
+  claim @transformers.last() is some(added)
+    and added.design < @designs.size
+    and identical(@designs[added.design], row.constants())
+  claim every i, constants in old @designs {
+    i < @designs.size and identical(@designs[i], constants)
+  }
+
   design = @find_or_add_design(row.class, row.constants())
   @transformers.push(Transformer {
     id: row.id,
