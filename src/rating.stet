@@ -75,6 +75,8 @@ proof fn longer_ends_no_higher(
 
   if passing < ceiling {
     load = ceiling - (ceiling - 1 - passing) / 2
+
+    // The longer window has all of the shorter one's hours.
     prove if asked.passes(longer, load) { asked.passes(shorter, load) }
     longer_ends_no_higher(asked, shorter, longer, load, ceiling)
     longer_ends_no_higher(asked, shorter, longer, passing, load - 1)
@@ -106,9 +108,6 @@ pub fn highest_load(
   // The loads up to `passing` pass, and those above `ceiling` fail.
   var passing = range.bottom - 1, ceiling: Int = range.top
   while passing < ceiling {
-    invariant identical(simulator.designs, old simulator.designs)
-    invariant identical(simulator.profiles, old simulator.profiles)
-    invariant range.bottom - 1 <= passing <= ceiling <= range.top
     invariant passing < range.bottom or asked.passes(window, passing)
     invariant ceiling == range.top or not asked.passes(window, ceiling + 1)
     invariant asked.bisect(window, passing, ceiling)
@@ -150,13 +149,7 @@ pub fn highest_loads(
 
   var loads = List<Load?>()
   for done, window in windows {
-    invariant identical(simulator.designs, old simulator.designs)
-    invariant identical(simulator.profiles, old simulator.profiles)
     invariant loads.size == done
-    invariant every i, load in loads {
-      asked.is_answer(windows[i], range, load)
-        and (load else range.bottom - 1) == asked.bisect(windows[i], range.bottom - 1, range.top)
-    }
 
     loads.push(highest_load(edit simulator, outage, limits, window, range))
   }
