@@ -14,3 +14,15 @@
 3. For one transformer and profile, a longer window never shows a higher load.
 4. A remembered trajectory is reused only for the same design class, profile, starting state and load, so the budget never changes a table.
 5. The memory budget is never exceeded.
+
+## Other rules
+- A hot-spot exactly on its limit fails. Lost life exactly on the allowance passes.
+- The moment that the outage begins counts, so a transformer that's already at its limit shows `none`.
+- An hour's ambient holds for that whole hour and reaches the hot-spot at once, and the hour ages the insulation at its highest hot-spot.
+- Lost life is all the aging within the window, normal aging included. Aging while the transformer cools afterward isn't counted.
+- Transformers and profiles are printed in their files' order, and windows from the shortest, once each.
+- Ids and profile names can't repeat or be blank, a class can't be blank, and each file needs at least one transformer or profile. Names are compared exactly, apart from the spaces around them.
+- Thermal constants and the allowance must be above 0, temperatures above -273 °C, and loads whole numbers from 0.
+- Blank rows are skipped. In the transformers' file, a heading's case doesn't matter and unknown columns are ignored.
+- A profile's hours after the longest window are checked, and not used.
+- The budget's K, M and G are powers of 1,024. When it's full, the trajectory that was used longest ago is forgotten.
