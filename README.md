@@ -24,7 +24,7 @@ A cell says `none` if no load in the range passes.
 | `--windows` | `2,4,8,12,24` | Outage lengths, in whole hours from 2 to 24 |
 | `--allowance` | `180` | Hours of insulation life that one outage may cost |
 | `--min-load`, `--max-load` | `0`, `3000` | The searched range, in per mille |
-| `--memory` | `64M` | The budget for remembered trajectories, at 1K each. `0` keeps none |
+| `--memory` | `64M` | The budget for remembered trajectories, at 1K each and 8K for the cache itself. Below `9K` it keeps none |
 | `--stats` | | Reports on standard error how many were simulated and reused |
 
 It exits with 2 for a bad option or file, before it prints any table, and with 3 if output was lost.
@@ -55,7 +55,7 @@ The second has a row for each hour of the outage, counted from 1, and a column o
 - Each load that the search finds is in the range and passes both tests, in every simulated hour of its window. One per mille more fails, unless the load is the top of the range. It finds `none` only if the bottom of the range fails.
 - For one transformer and profile, it never finds a higher load for a longer window.
 - A remembered trajectory is exactly what simulating that design, profile, prior load and load again would give.
-- The remembered trajectories, at 1K each, never add up to more than the budget.
+- The remembered trajectories, at 1K each and 8K for the cache itself, never add up to more than the budget.
 - Grouping transformers by design leaves each one its own thermal constants.
 
 ## What's only tested

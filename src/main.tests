@@ -47,7 +47,7 @@ fn refusal(message: Str) -> CommandResult {
 }
 
 test "the tables are the same under any budget" with scenarios {
-  memory = each("0", "1K", "5K", "64M")
+  memory = each("0", "1K", "5K", "9K", "13K", "64M")
   with_tool(() => {
     expect run_command("fleet air --windows 2,4 --memory {memory}")
       == CommandResult { stdout: expected }
@@ -79,9 +79,13 @@ test "--stats shows what the budget saved" with scenarios {
   with_tool(() => {
     command = "fleet air --windows 2,4 --min-load 900 --max-load 900 --stats"
     expect run_command("{command} --memory 1M").stderr
-      == "6 trajectories simulated, 10 reused, 6144 of 1048576 bytes used\n"
+      == "6 trajectories simulated, 10 reused, 14336 of 1048576 bytes used\n"
+    expect run_command("{command} --memory 10692").stderr
+      == "8 trajectories simulated, 8 reused, 10240 of 10692 bytes used\n"
     expect run_command("{command} --memory 2500").stderr
-      == "8 trajectories simulated, 8 reused, 2048 of 2500 bytes used\n"
+      == "16 trajectories simulated, 0 reused, 0 of 2500 bytes used\n"
+    expect run_command(command).stderr
+      == "6 trajectories simulated, 10 reused, 14336 of 67108864 bytes used\n"
   })
 }
 

@@ -5,6 +5,7 @@ import ./rating { Window }
 import ./thermal { Load, Positive }
 
 const mebibyte = 1 << 20
+pub const default_budget = 64 * mebibyte
 
 // Prints each transformer's emergency loading table: the highest load, in thousandths of nameplate,
 // that it can carry through each outage window in each ambient profile.
@@ -15,7 +16,7 @@ pub data Options {
   allowance: Positive = 180.0,  // insulation life that one outage may cost
   min_load: Load = 0,  // the bottom of the searched range
   max_load: Load = 3000,  // the top of the searched range
-  memory: Budget = Budget { bytes: 64 * mebibyte },  // the budget for remembered trajectories
+  memory: Budget = Budget { bytes: default_budget },  // the budget for remembered trajectories
   stats: Bool,  // report the budget's use on standard error
 } where min_load <= max_load, "--min-load is above --max-load"
 

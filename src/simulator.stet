@@ -11,6 +11,10 @@ pub type Ambient = List<Celsius> where it.size <= longest_outage_hours
 // cache's tables about 160, or three times that at the moment when those tables double.
 pub const trajectory_bytes = 1024
 
+// What a cache is charged for being in use at all. The allocator takes memory in blocks of several
+// kilobytes, so the first few trajectories cost more than their own charge.
+pub const reserved_bytes = 8 * 1024
+
 // All that a trajectory depends on, apart from the load. `design` and `profile` are positions in a
 // Simulator's lists, and `prior_load` sets the design's starting state.
 pub data Outage { design: Size, profile: Size, prior_load: Load }
@@ -36,9 +40,11 @@ pub type Simulator {
   }
 
   // The memory budget is never exceeded.
-  claim @cache.entries.size * trajectory_bytes <= @budget
+  claim @cache.entries.size == 0
+    or reserved_bytes + @cache.entries.size * trajectory_bytes <= @budget
   claim lru.is_well_formed(@cache) and lru.is_within_limits(@cache)
-  claim @cache.max_entries == max(@budget / trajectory_bytes, 1) and @cache.max_weight <= @budget
+  claim @cache.max_weight <= max(@budget - reserved_bytes, 0)
+  claim @cache.max_entries == max((@budget - reserved_bytes) / trajectory_bytes, 1)
 
 // What simulating the outage gives, with no cache.
 pub spec fn fresh_trajectory(
@@ -60,12 +66,21 @@ pub fn Simulator.new(
   claim identical(result.designs, old designs) and identical(result.profiles, old profiles)
   claim result.budget == budget
 
+  room = max(budget - reserved_bytes, 0)
   cache: lru.Lru<Run, Trajectory> =
-    lru.Lru.new(max_entries: budget / trajectory_bytes, max_weight: budget)
+    lru.Lru.new(max_entries: room / trajectory_bytes, max_weight: room)
   Simulator { designs, profiles, budget, cache }
 }
 
-pub fn Simulator.bytes_used(self) -> Int { @cache.entries.size * trajectory_bytes }
+pub fn Simulator.bytes_used(self) -> Int {
+  claim result <= @budget
+
+  if @cache.entries.is_empty() {
+    0
+  } else {
+    reserved_bytes + @cache.entries.size * trajectory_bytes
+  }
+}
 
 pub fn Simulator.summary(self) -> Text {
   "{@simulated} trajectories simulated, {@reused} reused, {@bytes_used()} of {@budget} bytes used"
