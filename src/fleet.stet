@@ -41,6 +41,26 @@ pub type Fleet {
     design < @designs.size and key.constants == bits_of(@designs[design])
   }
 
+  // Two classes never share a design, so they never share a trajectory.
+  claim every one in @transformers {
+    every other in @transformers {
+      if one.design == other.design { one.class == other.class }
+    }
+  }
+
+  // A transformer's design is the one that's filed under its class, and under no other.
+  claim every transformer in @transformers {
+    transformer.design < @designs.size and every key, design in @design_by_key {
+      if design == transformer.design { key.class == transformer.class }
+    }
+  }
+
+  claim every key, design in @design_by_key {
+    every other_key, other in @design_by_key {
+      if design == other { key == other_key }
+    }
+  }
+
 pub type FleetError = empty | repeated_id(line: Int)
 
 pub FleetError is Shown {
@@ -87,11 +107,28 @@ fn Fleet.find_or_add_design(edit self, class: Str, constants: Constants) -> Size
   design
 }
 
+// The transformer has every value that the row gives, each in its own field.
+spec fn Row.describes(self, transformer: Transformer, designs: [Constants]) -> Bool {
+  constants = designs.get(transformer.design) else return false
+  transformer.id == @id
+    and transformer.class == @class
+    and transformer.hot_spot_limit == @hot_spot_limit
+    and transformer.prior_load == @prior_load
+    and constants.top_oil_rise == @top_oil_rise
+    and constants.hot_spot_rise == @hot_spot_rise
+    and constants.loss_ratio == @loss_ratio
+    and constants.oil_exponent == @oil_exponent
+    and constants.winding_exponent == @winding_exponent
+    and constants.oil_time_hours == @oil_time_hours
+    and constants.winding_time_minutes == @winding_time_minutes
+}
+
 fn Fleet.add(edit self, row: Row) {
-  // No transformer is rated by another's constants, and the earlier ones keep theirs.
+  // No transformer is rated by another's values, and the earlier ones keep theirs.
   claim @transformers.last() is some(added)
-    and added.design < @designs.size
+    and row.describes(added, @designs)
     and identical(@designs[added.design], row.constants())
+    and identical(@transformers, old @transformers + [added])
   claim every i, constants in old @designs {
     i < @designs.size and identical(@designs[i], constants)
   }
@@ -106,12 +143,24 @@ fn Fleet.add(edit self, row: Row) {
   })
 }
 
+// There's a transformer for each row that has been read, in the file's order, and no other.
+spec fn Fleet.has_the_decoded_rows(self) -> Bool {
+  rows = csv.Reader.decode<Row>.calls
+  @transformers.size == rows.size and every i, transformer in @transformers {
+    rows[i].result is some(row) and row.describes(transformer, @designs)
+  }
+}
+
 pub fn parse(text: Str) -> Fleet {
+  claim if succeeds { result.has_the_decoded_rows() }
+
   var reader = csv.named_reader(text, ',')
   reader.rename_columns(name => name.trim().lower_ascii())
 
   var fleet = Fleet {}, ids = Set<Text>()
   while reader.next() {
+    invariant fleet.has_the_decoded_rows()
+
     if reader.row.all(cell => cell.is_blank()) { continue }  // A spreadsheet's blank row is `,,`.
     row = reader.decode<Row>(csv.RecordOptions { allow_missing: ["prior_load"], trim_cells: true })
     if ids.has(row.id) { fail FleetError.repeated_id(reader.line) }
