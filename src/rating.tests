@@ -1,4 +1,5 @@
-import ./model { Air, Case }
+import random
+import ./model { Air, Case, Unit, draw, draw_air, draw_unit }
 import ./samples { pole, steady_air }
 import ./thermal { Constants, simulate_outage }
 
@@ -38,18 +39,18 @@ test "a hot hour early in a window counts, and one after it doesn't" {
   expect highest_load(edit simulator, from_half_load, limits, each(3, 24), full_range) is none
 }
 
-fn simulator_for(case: Case, air: [Air], budget: Size) -> Simulator {
+fn simulator_for(unit: Unit, air: [F64], budget: Size) -> Simulator {
   constants = Constants {
-    top_oil_rise: F64(case.top_oil_rise),
-    hot_spot_rise: F64(case.hot_spot_rise),
-    loss_ratio: F64(case.loss_ratio),
-    oil_exponent: F64(case.oil_exponent_tenths) / 10.0,
-    winding_exponent: F64(case.winding_exponent_tenths) / 10.0,
-    oil_time_hours: F64(case.oil_time_hours),
-    winding_time_minutes: F64(case.winding_time_minutes),
+    top_oil_rise: unit.top_oil_rise,
+    hot_spot_rise: unit.hot_spot_rise,
+    loss_ratio: unit.loss_ratio,
+    oil_exponent: unit.oil_exponent,
+    winding_exponent: unit.winding_exponent,
+    oil_time_hours: unit.oil_time_hours,
+    winding_time_minutes: unit.winding_time_minutes,
   }
 
-  Simulator.new([constants], [air.map(celsius => F64(celsius))], budget)
+  Simulator.new([constants], [air.map(celsius => Celsius(celsius))], budget)
 }
 
 type Allowance = Int where 1 <= it <= 2000
@@ -61,15 +62,49 @@ test "bisecting finds the load that a scan of every load finds" (
   window: Window,
   budget: u16,
 ) {
-  var simulator = simulator_for(case, air, budget)
+  ambient = air.map(celsius => F64(celsius))
+  var simulator = simulator_for(case.unit(), ambient, budget)
   outage = Outage { design: 0, profile: 0, prior_load: case.prior_load }
   limits = Limits { hot_spot: F64(case.hot_spot_limit), allowance: F64(allowance) }
   found = highest_load(edit simulator, outage, limits, window, full_range) else -1
 
   // These two differ only in an exact tie.
-  strict = case.rating(air[..window], allowance, 0, 3000, slack: -1e-9) else -1
-  lenient = case.rating(air[..window], allowance, 0, 3000, slack: 1e-9) else -1
+  strict = case.unit().rating(ambient[..window], F64(allowance), 0, 3000, slack: -1e-9) else -1
+  lenient = case.unit().rating(ambient[..window], F64(allowance), 0, 3000, slack: 1e-9) else -1
   expect strict <= found <= lenient
+}
+
+test "bisecting matches the scan in any range, with numbers that aren't round" (seed: u64) {
+  var rng = random.new(seed)
+  unit = draw_unit(edit rng)
+  air = draw_air(edit rng, 2 + rng.below(23))
+  limits = Limits { hot_spot: unit.hot_spot_limit, allowance: draw(edit rng, -3.0, 9.0).exp() }
+  bottom = rng.below([1, 1500, 6000][rng.below(3)])
+  range = LoadRange { bottom, top: bottom + rng.below([4, 2000, 9000][rng.below(3)]) }
+
+  var simulator = simulator_for(unit, air, 1 << 20)
+  outage = Outage { design: 0, profile: 0, prior_load: unit.prior_load }
+  expect highest_load(edit simulator, outage, limits, air.size, range)
+    == unit.rating(air, limits.allowance, range.bottom, range.top, slack: 0.0)
+}
+
+// These are any values that the files and options allow, however far from a real transformer's.
+test "more load is never cooler, and never ages the insulation less" (
+  constants: Constants,
+  air: Ambient,
+  prior_load: Load,
+  one: Load,
+  step: u8,
+  other: Load?,
+) {
+  second = other else max(one - step, 0)
+  lower = simulate_outage(constants, air, prior_load, min(one, second))
+  higher = simulate_outage(constants, air, prior_load, max(one, second))
+  for hour, heavy in higher {
+    // A NaN is under no limit, so it counts as the hottest.
+    expect heavy.hot_spot.is_nan() or lower[hour].hot_spot <= heavy.hot_spot
+    expect heavy.life_lost.is_nan() or lower[hour].life_lost <= heavy.life_lost
+  }
 }
 
 test "a longer window never shows a higher load" (
@@ -77,7 +112,8 @@ test "a longer window never shows a higher load" (
   air: [Air; 24],
   allowance: Allowance,
 ) {
-  var simulator = simulator_for(case, air, 1 << 20), previous = full_range.top
+  var simulator = simulator_for(case.unit(), air.map(celsius => F64(celsius)), 1 << 20)
+  var previous = full_range.top
   outage = Outage { design: 0, profile: 0, prior_load: case.prior_load }
   limits = Limits { hot_spot: F64(case.hot_spot_limit), allowance: F64(allowance) }
   for window in 2..=24 {
