@@ -1,5 +1,7 @@
 // These tests run the real main on a simulated machine.
+import random
 import server/scenarios { CommandResult, run_command, start_command }
+import ./drawn { draw_run }
 import ./samples { fleet_header }
 
 const fleet_file = fleet_header + """
@@ -51,6 +53,20 @@ test "the tables are the same under any budget" with scenarios {
   with_tool(() => {
     expect run_command("fleet air --windows 2,4 --memory {memory}")
       == CommandResult { stdout: expected }
+  })
+}
+
+test "the whole output agrees with the model, on drawn files and options" (seed: u64)
+    with scenarios {
+  var rng = random.new(seed)
+  drawn = draw_run(edit rng)
+  with_tool(() => {
+    scenarios.write_file("fleet", drawn.fleet_file())
+    scenarios.write_file("air", drawn.air_file())
+    result = run_command("fleet air {drawn.options()}")
+    expect result.exit_code == 0 and result.stderr.is_empty()
+    expect result.stdout.lines().map(line => line.words().list().join(" "))
+      == drawn.expected_lines()
   })
 }
 
