@@ -46,6 +46,62 @@ pub spec fn Question.is_answer(self, window: Int, range: LoadRange, answer: Load
     and (load == range.top or not @passes(window, load + 1))
 }
 
+// `pow` and `exp` keep their arguments' order in the simulations of these two loads.
+pub spec fn Question.math_keeps_order(self, low: Int, high: Int) -> Bool {
+  @outage.design < @designs.size
+    and @outage.profile < @profiles.size
+    and 0 <= low <= high <= Int.max_value()
+    and thermal.math_keeps_order(
+      @designs[@outage.design],
+      @profiles[@outage.profile],
+      @outage.prior_load,
+      low,
+      high,
+    )
+}
+
+proof fn less_load_passes(asked: Question, window: Int, low: Int, high: Int) {
+  claim if asked.math_keeps_order(low, high) and asked.passes(window, high) {
+    asked.passes(window, low)
+  }
+
+  if asked.math_keeps_order(low, high) and asked.passes(window, high) {
+    (constants, ambient) =
+      (asked.designs[asked.outage.design], asked.profiles[asked.outage.profile])
+    light = fresh_trajectory(asked.designs, asked.profiles, asked.outage, low)
+    prove every hour in 0..window {
+      light[hour].hot_spot < asked.limits.hot_spot
+        and light[hour].life_lost <= asked.limits.allowance
+    } by {
+      thermal.more_load_is_never_cooler(
+        constants, ambient, asked.outage.prior_load, low, high, hour,
+      )
+    }
+  }
+}
+
+// An answer divides the loads in two, as a planner who reads it would take for granted.
+pub proof fn answer_is_the_highest(asked: Question, window: Int, range: LoadRange, answer: Load?) {
+  require asked.is_answer(window, range, answer)
+
+  // No load further up the range passes, and no load in it at all if the answer is none.
+  spec next = (answer else range.bottom - 1) + 1
+  claim every load in next..=range.top {
+    if asked.math_keeps_order(next, load) { not asked.passes(window, load) }
+  } by {
+    less_load_passes(asked, window, next, load)
+  }
+
+  // A transformer that carries less than its rating is never put at risk by that.
+  claim every load in 0..next {
+    if answer is some(rating) and asked.math_keeps_order(load, rating) {
+      asked.passes(window, load)
+    }
+  } by {
+    less_load_passes(asked, window, load, next - 1)
+  }
+}
+
 // Where bisecting ends, which lets a proof compare the searches of two windows.
 pub spec fn Question.bisect(self, window: Int, passing: Int, ceiling: Int) -> Int {
   decreases ceiling - passing

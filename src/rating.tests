@@ -98,8 +98,13 @@ test "more load is never cooler, and never ages the insulation less" (
   other: Load?,
 ) {
   second = other else max(one - step, 0)
-  lower = simulate_outage(constants, air, prior_load, min(one, second))
-  higher = simulate_outage(constants, air, prior_load, max(one, second))
+  (low, high) = (min(one, second), max(one, second))
+
+  // The proof of this rule supposes as much, and would say nothing if it were never so.
+  claim thermal.math_keeps_order(constants, air, prior_load, low, high)
+
+  lower = simulate_outage(constants, air, prior_load, low)
+  higher = simulate_outage(constants, air, prior_load, high)
   for hour, heavy in higher {
     // A NaN is under no limit, so it counts as the hottest.
     expect heavy.hot_spot.is_nan() or lower[hour].hot_spot <= heavy.hot_spot

@@ -1,4 +1,7 @@
 // How a transformer heats and ages under load, by the equations of IEEE C57.91, clause 7.
+part proofs/thermal
+
+import ./proofs/floats { at_most }
 
 // A load, in thousandths of nameplate.
 pub type Load = Int where it >= 0, "must be 0 or more"
@@ -69,13 +72,21 @@ pub fn simulate_outage(
   load: Load,
 ) -> Trajectory {
   claim result.size == ambient.size
+  claim every i, hour in result {
+    identical(hour.hot_spot, ambient[i] + peak_rise(constants, prior_load, load, i))
+      and identical(hour.life_lost, life_lost_after(constants, ambient, prior_load, load, i + 1))
+  }
 
   decay = constants.hourly_decay()
   gain = constants.steady_rises(load) * (1.0 - decay)
   var rises = constants.steady_rises(prior_load), life_lost = 0.0
   var hours = List<Hour>()
   hours.reserve(ambient.size)
-  for air in ambient {
+  for done, air in ambient {
+    invariant hours.size == done
+    invariant identical(rises, rises_after(constants, prior_load, load, done))
+    invariant identical(life_lost, life_lost_after(constants, ambient, prior_load, load, done))
+
     next = rises * decay + gain
 
     // Both rises move the same way from a steady state, so an hour is hottest at one of its ends.
