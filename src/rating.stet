@@ -46,6 +46,15 @@ pub spec fn Question.is_answer(self, window: Int, range: LoadRange, answer: Load
     and (load == range.top or not @passes(window, load + 1))
 }
 
+// Each window has its answer, and a longer one's is never higher.
+pub spec fn Question.is_row(self, windows: [Window], range: LoadRange, loads: [Load?]) -> Bool {
+  loads.size == windows.size and every i, load in loads {
+    @is_answer(windows[i], range, load) and every j, other in loads {
+      if windows[i] <= windows[j] { (other else -1) <= (load else -1) }
+    }
+  }
+}
+
 // `pow` and `exp` keep their arguments' order in the simulations of these two loads.
 pub spec fn Question.math_keeps_order(self, low: Int, high: Int) -> Bool {
   @outage.design < @designs.size
@@ -202,6 +211,9 @@ pub fn highest_loads(
   } by {
     longer_ends_no_higher(asked, windows[i], windows[j], range.bottom - 1, range.top)
   }
+
+  claim identical(simulator.designs, old simulator.designs)
+  claim identical(simulator.profiles, old simulator.profiles)
 
   var loads = List<Load?>()
   for done, window in windows {

@@ -2,9 +2,9 @@
 import printf
 import unicode
 import ./fleet { Transformer }
-import ./rating { Limits, LoadRange, Window, highest_loads }
-import ./simulator { Outage, Simulator }
-import ./thermal { Load, Positive }
+import ./rating { Limits, LoadRange, Question, Window, highest_loads }
+import ./simulator { Ambient, Outage, Simulator }
+import ./thermal { Constants, Load, Positive }
 
 // What all the tables of a run have in common.
 pub data Study {
@@ -26,20 +26,99 @@ fn heading(transformer: Transformer) -> Text {
   )
 }
 
+// What a cell has to answer: this transformer's design, limit and prior load, in this profile, with
+// the study's allowance.
+spec fn Study.question(
+  self,
+  designs: [Constants],
+  profiles: [Ambient],
+  transformer: Transformer,
+  profile: Size,
+) -> Question {
+  Question {
+    designs,
+    profiles,
+    outage: Outage { design: transformer.design, profile, prior_load: transformer.prior_load },
+    limits: Limits { hot_spot: transformer.hot_spot_limit, allowance: @allowance },
+  }
+}
+
+// There's an answer for each profile and window, searched in the study's range. A longer window
+// never has a higher one.
+pub spec fn Study.is_rating(
+  self,
+  designs: [Constants],
+  profiles: [Ambient],
+  transformer: Transformer,
+  loads: [List<Load?>],
+) -> Bool {
+  loads.size == @profile_names.size and every profile, row in loads {
+    @question(designs, profiles, transformer, profile).is_row(@windows, @range, row)
+  }
+}
+
+fn Study.rate(self, transformer: Transformer, edit simulator: Simulator) -> List<List<Load?>> {
+  claim @is_rating(old simulator.designs, old simulator.profiles, transformer, result)
+  claim identical(simulator.designs, old simulator.designs)
+  claim identical(simulator.profiles, old simulator.profiles)
+
+  limits = Limits { hot_spot: transformer.hot_spot_limit, allowance: @allowance }
+  var loads = List<List<Load?>>()
+  for profile in 0..@profile_names.size {
+    invariant loads.size == profile
+
+    outage = Outage { design: transformer.design, profile, prior_load: transformer.prior_load }
+    loads.push(highest_loads(edit simulator, outage, limits, @windows, @range))
+  }
+
+  loads
+}
+
 fn load_cell(load: Load?) -> Text {
   if load is some(per_mille) { "{per_mille}" } else { "none" }
 }
 
+// Each load is in the row that names its profile, and in the column that names its window.
+spec fn Study.are_cells_of(self, loads: [List<Load?>], rows: [List<Text>]) -> Bool {
+  rows.size == loads.size + 1
+    and loads.size == @profile_names.size
+    and rows[0].size == @windows.size + 1
+    and (every column, window in @windows { rows[0][column + 1] == "{window} h" })
+    and every profile, row in loads {
+      rows[profile + 1].size == row.size + 1
+        and rows[profile + 1][0] == @profile_names[profile]
+        and every column, load in row {
+          if load is some(per_mille) {
+            rows[profile + 1][column + 1] == "{per_mille}"
+          } else {
+            rows[profile + 1][column + 1] == "none"
+          }
+        }
+    }
+}
+
+fn Study.cells(self, loads: [List<Load?>]) -> List<List<Text>> {
+  require loads.size == @profile_names.size
+  claim @are_cells_of(loads, result)
+
+  var rows: List<List<Text>> = [["profile"] + @windows.map(window => "{window} h")]
+  for profile, name in @profile_names { rows.push([name] + loads[profile].map(load_cell)) }
+  rows
+}
+
 // The table has a row for each profile and a column for each window.
 pub fn Study.table_for(self, transformer: Transformer, edit simulator: Simulator) -> Text {
-  limits = Limits { hot_spot: transformer.hot_spot_limit, allowance: @allowance }
-  var rows: List<List<Text>> = [["profile"] + @windows.map(window => "{window} h")]
-  for profile, name in @profile_names {
-    outage = Outage { design: transformer.design, profile, prior_load: transformer.prior_load }
-    loads = highest_loads(edit simulator, outage, limits, @windows, @range)
-    rows.push([name] + loads.map(load_cell))
+  claim any Study.rate returned loads {
+    @is_rating(old simulator.designs, old simulator.profiles, transformer, loads)
+      and any unicode.format_table(rows, _) returned lines {
+        @are_cells_of(loads, rows) and result == "{heading(transformer)}\n{lines}"
+      }
   }
 
+  claim identical(simulator.designs, old simulator.designs)
+  claim identical(simulator.profiles, old simulator.profiles)
+
+  rows = @cells(@rate(transformer, edit simulator))
   alignments = [unicode.Align.left] + @windows.map(_ => unicode.Align.right)
   "{heading(transformer)}\n{unicode.format_table(rows, alignments)}"
 }
