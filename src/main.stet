@@ -14,11 +14,55 @@ import ./tables { Study }
 // The ways that a run can fail. Each one holds the message for the user.
 type Failure = bad_input(Text) | write_failed(Text)
 
+// The tables are worked out from the options and the files as they were read.
+claim before print_tables(study, _, simulator) {
+  any cli.read<Options>(_, _, _, _, _) returned options {
+    study.windows == options.windows.hours
+      and study.allowance == options.allowance
+      and study.range.bottom == options.min_load
+      and study.range.top == options.max_load
+      and simulator.budget == options.memory.bytes
+  }
+}
+
+claim before print_tables(_, transformers, simulator) {
+  any fleet.parse returned units {
+    identical(transformers, units.transformers) and identical(simulator.designs, units.designs)
+  }
+}
+
+claim before print_tables(study, _, simulator) {
+  any profiles.parse returned weather {
+    study.profile_names.size == weather.size
+      and simulator.profiles.size == weather.size
+      and every i, profile in weather {
+        study.profile_names[i] == profile.name and identical(simulator.profiles[i], profile.ambient)
+      }
+  }
+}
+
 fn read_file(file: cli.File) -> Text {
   io.read_text(file.path()) catch e { fail Failure.bad_input("{e.unquoted()}") }
 }
 
 fn print_tables(study: Study, transformers: [fleet.Transformer], edit simulator: Simulator) {
+  // The output is the title and then each table, and nothing else.
+  claim if succeeds {
+    Study.table_for.calls.size == transformers.size
+      and io.printed()
+        == study.title().bytes
+          + Study.table_for.calls.flat_map(call => "\n{call.result else ""}".bytes)
+  }
+
+  // Each transformer has its turn, in order, and all are rated on the same terms.
+  claim before Study.table_for(asked, transformer, used) {
+    identical(asked, study)
+      and identical(transformers.get(Study.table_for.calls.size), some(transformer))
+      and identical(used.designs, old simulator.designs)
+      and identical(used.profiles, old simulator.profiles)
+      and used.budget == old simulator.budget
+  }
+
   io.with_stdout(add => {
     add(study.title())
     for transformer in transformers { add("\n{study.table_for(transformer, edit simulator)}") }
@@ -28,6 +72,10 @@ fn print_tables(study: Study, transformers: [fleet.Transformer], edit simulator:
 }
 
 fn run(options: Options) {
+  claim print_tables.calls.size <= 1 and if succeeds { print_tables returned _ }
+  claim Simulator.new.calls.size <= 1  // A second would have a budget of its own.
+  claim never uses Console except [print_tables]
+
   fleet_text = read_file(options.transformers)
   units = fleet.parse(fleet_text) catch e {
     fail Failure.bad_input("{options.transformers.text()}: {e}")

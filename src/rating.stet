@@ -169,6 +169,7 @@ pub fn highest_load(
   claim (result else range.bottom - 1) == asked.bisect(window, range.bottom - 1, range.top)
   claim identical(simulator.designs, old simulator.designs)
   claim identical(simulator.profiles, old simulator.profiles)
+  claim simulator.budget == old simulator.budget
 
   // The loads up to `passing` pass, and those above `ceiling` fail.
   var passing = range.bottom - 1, ceiling: Int = range.top
@@ -214,6 +215,7 @@ pub fn highest_loads(
 
   claim identical(simulator.designs, old simulator.designs)
   claim identical(simulator.profiles, old simulator.profiles)
+  claim simulator.budget == old simulator.budget
 
   var loads = List<Load?>()
   for done, window in windows {

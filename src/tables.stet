@@ -61,6 +61,7 @@ fn Study.rate(self, transformer: Transformer, edit simulator: Simulator) -> List
   claim @is_rating(old simulator.designs, old simulator.profiles, transformer, result)
   claim identical(simulator.designs, old simulator.designs)
   claim identical(simulator.profiles, old simulator.profiles)
+  claim simulator.budget == old simulator.budget
 
   limits = Limits { hot_spot: transformer.hot_spot_limit, allowance: @allowance }
   var loads = List<List<Load?>>()
@@ -117,6 +118,7 @@ pub fn Study.table_for(self, transformer: Transformer, edit simulator: Simulator
 
   claim identical(simulator.designs, old simulator.designs)
   claim identical(simulator.profiles, old simulator.profiles)
+  claim simulator.budget == old simulator.budget
 
   rows = @cells(@rate(transformer, edit simulator))
   alignments = [unicode.Align.left] + @windows.map(_ => unicode.Align.right)
