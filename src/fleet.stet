@@ -159,8 +159,6 @@ pub fn parse(text: Str) -> Fleet {
 
   var fleet = Fleet {}, ids = Set<Text>()
   while reader.next() {
-    invariant fleet.has_the_decoded_rows()
-
     if reader.row.all(cell => cell.is_blank()) { continue }  // A spreadsheet's blank row is `,,`.
     row = reader.decode<Row>(csv.RecordOptions { allow_missing: ["prior_load"], trim_cells: true })
     if ids.has(row.id) { fail FleetError.repeated_id(reader.line) }

@@ -107,6 +107,7 @@ pub proof fn answer_is_the_highest(asked: Question, window: Int, range: LoadRang
       asked.passes(window, load)
     }
   } by {
+    // The rating itself passes.
     less_load_passes(asked, window, load, next - 1)
   }
 }

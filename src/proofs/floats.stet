@@ -20,7 +20,7 @@ pub proof fn sums_keep_order(low: F64, high: F64, more_low: F64, more_high: F64)
 
   if not high.is_nan() and not more_high.is_nan() {
     adding_keeps_order(low, high, more_low)
-    adding_keeps_order(more_low, more_high, high)
+    adding_keeps_order(more_low, more_high, high)  // This raises the other term.
   }
 }
 

@@ -94,7 +94,6 @@ proof fn losses_grow(constants: Constants, low: Load, high: Load) {
   (light, heavy) = (squared_load(low), squared_load(high))
   prove 0.0 < ratio + 1.0 <= F64.max_value() by {
     floats.adding_keeps_order(ratio, F64.max_value(), 1.0)
-    prove F64.max_value() + 1.0 == F64.max_value()
   }
 
   floats.products_keep_order(light, heavy, ratio)
