@@ -6,7 +6,7 @@
 - **What is the starting state?** The temperatures that the transformer settles at under its load before the outage. That load is an optional column, and is nameplate without it.
 - **How large are the allowance and the searched range?** Both are options. The defaults are 180 hours, which is 0.1% of the guide's normal life, and 0 to 3000 per mille.
 - **May transformers of one class have different constants?** Yes. Each is rated by its own, and only those whose constants agree share trajectories.
-- **What does the memory budget cover?** The remembered trajectories and their bookkeeping. It leaves out the input files and the program itself.
+- **What does the memory budget cover?** The remembered trajectories and their bookkeeping. It leaves out the input files, the program itself and the table that it's working on.
 
 ## Rules that must always hold
 1. A printed load is safe: all through the window, the hot-spot stays under its limit and the lost life fits the allowance.

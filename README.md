@@ -52,15 +52,21 @@ The second has a row for each hour of the outage, counted from 1, and a column o
 
 ## What's proved
 
-- Each load that the search finds is in the range and passes both tests, in every simulated hour of its window. One per mille more fails, unless the load is the top of the range. It finds `none` only if the bottom of the range fails.
-- For one transformer and profile, it never finds a higher load for a longer window.
-- A remembered trajectory is exactly what simulating that design, profile, prior load and load again would give.
-- The remembered trajectories, at 1K each and 8K for the cache itself, never add up to more than the budget.
-- Grouping transformers by design leaves each one its own thermal constants.
+The proofs start from the options, rows and profiles as they were parsed, and take the program's own simulation as what "passes" means. They say nothing of a run that panics.
+
+- A run that prints all its tables prints the title, and then one table for each transformer, in the file's order, and nothing else.
+- Each cell was searched with its own transformer's constants, limit and prior load, its row's profile, its column's window, and the planner's allowance and range. This stops at the grid of cells that a library lines up in columns.
+- Each cell's load is in the range and passes both tests, in every simulated hour of its window. One per mille more fails, unless the load is the top of the range. A cell says `none` only if the bottom of the range fails.
+- More load is never cooler and never ages the insulation less, for any constants, temperatures and loads, with rounding included. So no load further up the range passes, `none` means that no load in it passes, and every load below a printed one passes too. **This supposes** that the library's `pow` and `exp` behave as the exact functions do on the numbers that they're given: a larger argument never gives less, no result is negative, and `exp` of a negative number is at most 1. That is only tested.
+- For one transformer and profile, a longer window never shows a higher load.
+- A remembered trajectory is exactly what simulating that design, profile, prior load and load again would give. Two classes never share a design, even if their constants are equal.
+- Each parsed row becomes one transformer, with that row's id, class, constants, limit and prior load.
+- A run has one cache, and its charge never exceeds `--memory`. The charge is 1K for each trajectory, and 8K once there are any.
 
 ## What's only tested
 
 - The thermal equations, against a separate closed-form model and the guide's aging table.
-- That no load further up the range passes. The search bisects, which relies on more load never being cooler, and the tests compare it with a scan of every load.
-- That 1K covers the memory that a trajectory really takes, and that two classes with equal constants are kept apart.
-- Reading the files and options, passing them to the search, and printing its answers in the right cells.
+- What's supposed of `pow` and `exp`, on generated values of any size that the files allow. The search is also compared with a scan of every load, on drawn ranges, constants and temperatures.
+- That the charge covers the memory that the cache really takes. The bytes that it asks for are checked at their peak, for each budget from 9K to 78K, four from 1M to 4M, and the default. The built program's allocator is checked after each trajectory, for each budget from 1K to 140K with every length of outage, and for the default.
+- Turning the text of the files and options into values, the wording of the title and of each table's heading, and lining up the columns. The whole output is compared with the model's on drawn files and options.
+- That a bad file or option is refused, and that a damaged file causes no panic.
