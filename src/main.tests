@@ -133,6 +133,17 @@ test "a bad file is named, and no table is printed" with scenarios {
   })
 }
 
+test "a prior load under another heading isn't taken to be nameplate" with scenarios {
+  heading = each("Prior Load", "prior-load", "PriorLoad", "prior_laod", "preload")
+  with_tool(() => {
+    scenarios.write_file("fleet", "{fleet_header},{heading}\nA,pole,55,25,4,0.8,0.8,3,5,180,1300\n")
+    expect run_command("fleet air --windows 2") == refusal(
+      "fleet: the column \"{heading.lower_ascii()}\" may hold the prior load, "
+        + "so rename it or add a prior_load column"
+    )
+  })
+}
+
 test "a damaged file is rated or refused" (in_fleet: Bool, position: u16, byte: u8?)
     with scenarios {
   var damaged = copy (if in_fleet { fleet_file } else { air_file }).bytes
