@@ -26,6 +26,33 @@ test "a spreadsheet's export is read" {
   expect fleet.transformers.map(transformer => transformer.id) == ["T1"]
 }
 
+type Slip = insert(Char) | drop | change(Char) | swap
+
+fn mistyped(heading: Str, slip: Slip, position: u8) -> Text {
+  var letters = heading.char_list()
+  at = Int(position) % letters.size
+  match slip {
+    :insert(letter) => letters.insert(Int(position) % (letters.size + 1), letter)
+    :drop => _ = letters.remove(at)
+    :change(letter) => letters[at] = letter
+    :swap => letters.swap(at, max(at - 1, 0))
+  }
+
+  letters.map(letter => "{letter}").join("")
+}
+
+// No value in the row is a default, so a column that goes unread shows.
+test "a mistyped heading never changes a transformer's values" (slip: Slip, position: u8) {
+  row = "T1,pole,{pole_cells},140,1300"
+  var headings = csv.column_names<Row>()
+  intended = parse("{headings.join(",")}\n{row}\n")
+
+  column = each(0..headings.size)
+  headings[column] = mistyped(headings[column], slip, position)
+  fleet = parse("{headings.join(",")}\n{row}\n") catch _ { return }  // The planner is told.
+  expect fleet.transformers == intended.transformers and fleet.designs == intended.designs
+}
+
 test "a design is shared within a class, whatever the limits, and never between classes" {
   fleet =
     parse_rows(["A,pole,{pole_cells},140", "B,pad,{pole_cells},140", "C,pole,{pole_cells},160"])
