@@ -24,5 +24,6 @@
 - Ids and profile names can't repeat or be blank, a class can't be blank, and each file needs at least one transformer or profile. Names are compared exactly, apart from the spaces around them.
 - Thermal constants and the allowance must be above 0, temperatures above -273 °C, and loads whole numbers from 0.
 - Blank rows are skipped. In the transformers' file, a heading's case doesn't matter and unknown columns are ignored.
+- If that file has no `prior_load` column, a heading with `prior` or `load` in it is refused, since it may be the prior load under another name.
 - A profile's hours after the longest window are checked, and not used.
 - The budget's K, M and G are powers of 1,024. When it's full, the trajectory that was used longest ago is forgotten.

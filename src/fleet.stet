@@ -61,13 +61,15 @@ pub type Fleet {
     }
   }
 
-pub type FleetError = empty | repeated_id(line: Int)
+pub type FleetError = empty | repeated_id(line: Int) | unclear_column(heading: Text)
 
 pub FleetError is Shown {
-  fn text(self) -> LogLine {
+  fn text(self) -> Text {
     match self {
       :empty => "there are no transformers"
       :repeated_id(line) => "id: is the same as an earlier transformer's, on line {line}"
+      :unclear_column(heading) =>
+        "the column \"{heading}\" may hold the prior load, so rename it or add a prior_load column"
     }
   }
 }
@@ -151,11 +153,25 @@ spec fn Fleet.has_the_decoded_rows(self) -> Bool {
   }
 }
 
+// A misnamed prior load would be ignored like any unknown column, and a transformer that's already
+// overloaded would then be rated as if it began at nameplate.
+fn check_prior_load_heading(headings: [Text]) {
+  if headings.has("prior_load") { return }
+
+  // One slip can't spoil both words.
+  for heading in headings {
+    if heading.contains("prior") or heading.contains("load") {
+      fail FleetError.unclear_column(heading)
+    }
+  }
+}
+
 pub fn parse(text: Str) -> Fleet {
   claim if succeeds { result.has_the_decoded_rows() }
 
   var reader = csv.named_reader(text, ',')
   reader.rename_columns(name => name.trim().lower_ascii())
+  check_prior_load_heading(reader.names)
 
   var fleet = Fleet {}, ids = Set<Text>()
   while reader.next() {

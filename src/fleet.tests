@@ -20,6 +20,11 @@ test "without a prior load, a transformer starts from nameplate" {
   expect parse_rows(["T1,pole,{pole_cells},140"]).transformers[0].prior_load == 1000
 }
 
+test "beside a prior_load column, other loads are ignored" {
+  fleet = parse("{fleet_header},peak_load,prior_load\nT1,pole,{pole_cells},140,1300,750\n")
+  expect fleet.transformers[0].prior_load == 750
+}
+
 test "a spreadsheet's export is read" {
   header = "\u{feff}Feeder, {fleet_header.upper_ascii()}"
   fleet = parse("{header}\r\nnorth, T1 ,pole,{pole_cells}, 140\r\n,,,,,,,,,,\r\n")
