@@ -70,6 +70,15 @@ test "the whole output agrees with the model, on drawn files and options" (seed:
   })
 }
 
+test "a line of spaces, or a blank row above the header, is skipped" with scenarios {
+  (name, text) = each(("fleet", fleet_file), ("air", air_file))
+  padded = each("{text}\n  \n", ",,\n{text}")
+  with_tool(() => {
+    scenarios.write_file(name, padded)
+    expect run_command("fleet air --windows 2,4") == CommandResult { stdout: expected }
+  })
+}
+
 test "windows are sorted, and shown once" with scenarios {
   with_tool(() => {
     expect run_command("fleet air --windows 4,2,4").stdout == expected
