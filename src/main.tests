@@ -79,6 +79,27 @@ test "a line of spaces, or a blank row above the header, is skipped" with scenar
   })
 }
 
+fn with_blank_rows(text: Str, edit rng: random.Rng) -> Text {
+  blanks = ["", " ", "\t", "\u{a0}", "\"\"", "\" \"", "\"\n\""]
+  var lines: List<Text> = text.lines().map(line => copy line)
+  for _ in 0..rng.below(4) {
+    cells: List<Text> = List.filled_by(1 + rng.below(12), _ => blanks[rng.below(blanks.size)])
+    lines.insert(rng.below(lines.size + 1), cells.join(","))
+  }
+
+  ["", "\u{feff}"][rng.below(2)] + lines.join(["\n", "\r\n"][rng.below(2)])
+}
+
+test "blank rows of any width, anywhere in either file, change nothing" (seed: u64) with scenarios {
+  var rng = random.new(seed)
+  (units, air) = (with_blank_rows(fleet_file, edit rng), with_blank_rows(air_file, edit rng))
+  with_tool(() => {
+    scenarios.write_file("fleet", units)
+    scenarios.write_file("air", air)
+    expect run_command("fleet air --windows 2,4") == CommandResult { stdout: expected }
+  })
+}
+
 test "windows are sorted, and shown once" with scenarios {
   with_tool(() => {
     expect run_command("fleet air --windows 4,2,4").stdout == expected
