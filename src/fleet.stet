@@ -1,5 +1,6 @@
 // Reads the file of transformers, and groups them by design.
 import csv
+import ./sheet
 import ./thermal { Celsius, Constants, Load, Positive, nameplate }
 
 type Name = Text where not it.is_blank(), "can't be blank"
@@ -169,13 +170,13 @@ fn check_prior_load_heading(headings: [Text]) {
 pub fn parse(text: Str) -> Fleet {
   claim if succeeds { result.has_the_decoded_rows() }
 
-  var reader = csv.named_reader(text, ',')
+  cleared = sheet.clear_blank_rows(text)
+  var reader = csv.named_reader(cleared, ',')
   reader.rename_columns(name => name.trim().lower_ascii())
   check_prior_load_heading(reader.names)
 
   var fleet = Fleet {}, ids = Set<Text>()
   while reader.next() {
-    if reader.row.all(cell => cell.is_blank()) { continue }  // A spreadsheet's blank row is `,,`.
     row = reader.decode<Row>(csv.RecordOptions { allow_missing: ["prior_load"], trim_cells: true })
     if ids.has(row.id) { fail FleetError.repeated_id(reader.line) }
     ids.add(row.id)

@@ -1,6 +1,7 @@
 // Reads the file of ambient profiles, which has a row for each hour and a column for each profile.
 import csv
 import ./rating { Window }
+import ./sheet
 import ./simulator { Ambient }
 import ./thermal { Celsius }
 
@@ -29,7 +30,8 @@ fn parse_temperature(cell: Str) -> Celsius? { Celsius.of(try cell.trim().to_floa
 
 // Checks the whole file, and returns the hours of each profile that the longest window covers.
 pub fn parse(text: Str, longest: Window) -> List<Profile> {
-  var reader = csv.named_reader(text, ',')
+  cleared = sheet.clear_blank_rows(text)
+  var reader = csv.named_reader(cleared, ',')
   reader.rename_columns(name => name.trim())
   [first, _, ..] = reader.names else fail ProfileError.bad_header
   if first.lower_ascii() != "hour" or reader.names.any(name => name.is_empty()) {
@@ -38,7 +40,6 @@ pub fn parse(text: Str, longest: Window) -> List<Profile> {
 
   var profiles = reader.names[1..].map(name => Profile { name, ambient: [] }), hours = 0
   while reader.next() {
-    if reader.row.all(cell => cell.is_blank()) { continue }  // A spreadsheet's blank row is `,,`.
     hours += 1
     if reader.row[0].trim().to_int() != hours { fail ProfileError.wrong_hour(hours, reader.line) }
     for column, edit profile in profiles {
