@@ -14,6 +14,9 @@ import ./tables { Study }
 // The ways that a run can fail. Each one holds the message for the user.
 type Failure = bad_input(Text) | write_failed(Text)
 
+// Nothing is printed but the tables, or the help that's shown in their place.
+claim never uses Console except [print_tables, cli.read, cli.report]
+
 // The tables are worked out from the options and the files as they were read.
 claim before print_tables(study, _, simulator) {
   any cli.read<Options>(_, _, _, _, _) returned options {
