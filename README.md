@@ -1,6 +1,6 @@
 # Emergency Loading Tables
 
-Prints how hard each distribution transformer can be pushed when a neighbor fails. For each ambient profile and outage window, it finds the highest load, in thousandths of nameplate, whose hot-spot stays under its limit and whose loss of insulation life fits an allowance. The thermal model is that of IEEE C57.91, clause 7. NOTES.md lists what it assumes.
+Prints how hard each distribution transformer can be pushed when a neighbor fails. For each ambient profile and outage window, it finds the highest load, in thousandths of nameplate, whose hot-spot stays under its limit and whose loss of insulation life fits an allowance. The thermal model is that of IEEE C57.91, clause 7, with fixed time constants. NOTES.md lists what it assumes.
 
 ## Running it
 
@@ -27,7 +27,7 @@ A cell says `none` if no load in the range passes.
 | `--memory` | `64M` | The budget for remembered trajectories, at 1K each and 8K for the cache itself. Below `9K` it keeps none |
 | `--stats` | | Reports on standard error how many were simulated and reused |
 
-It exits with 2 for a bad option or file, before it prints any table, and with 3 if output was lost.
+It exits with 2 for a bad option or file, before it prints any table, and with 3 if output was lost, or 141 if its reader closed the pipe.
 
 ## The files
 
@@ -69,4 +69,4 @@ The proofs start from the options, rows and profiles as they were parsed, and ta
 - What's supposed of `pow` and `exp`, on generated values of any size that the files allow. The search is also compared with a scan of every load, on drawn ranges, constants and temperatures.
 - That the charge covers the memory that the cache really takes. The bytes that it asks for are checked at their peak, for each budget from 9K to 78K, four from 1M to 4M, and the default. The built program's allocator is checked after each trajectory, for each budget from 1K to 140K with every length of outage, and for the default.
 - Turning the text of the files and options into values, the wording of the title and of each table's heading, and lining up the columns. The whole output is compared with the model's on drawn files and options.
-- That a bad file or option is refused, and that a damaged file causes no panic.
+- That a bad file or option is refused, that a mistyped heading never changes a transformer's values, that blank rows change nothing, and that a damaged file causes no panic.
