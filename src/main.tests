@@ -14,9 +14,12 @@ const fleet_file = fleet_header + """
 
 const air_file = "hour,hot,cold\n1,38,-5\n2,40,-8\n3,41,-9\n4,36,-9\n"
 
+const title =
+  "Highest load in per mille of nameplate, searched from 0 to 3000, losing at most 180 h of life"
+
 // The loads were worked out apart from this program.
 const expected = """
-  Highest load in per mille of nameplate, searched from 0 to 3000, losing at most 180 h of life
+  {title}
 
   A: class pole, hot-spot limit 180 °C, prior load 700
   profile   2 h   4 h
@@ -172,6 +175,49 @@ test "a prior load under another heading isn't taken to be nameplate" with scena
         + "so rename it or add a prior_load column"
     )
   })
+}
+
+// The cells between a transformer's id and its prior load.
+const unit_cells = "p,55,25,4,0.8,0.8,3,5,180"
+const heat_wave = "hour,heat wave\n1,41\n2,41\n3,41\n4,40\n"
+
+fn rate_in_heat_wave(fleet: Str, options: Str) -> CommandResult {
+  var result = CommandResult {}
+  with_tool(() => {
+    scenarios.write_file("fleet", fleet)
+    scenarios.write_file("air", heat_wave)
+    result = run_command("fleet air {options}")
+  })
+
+  result
+}
+
+test "a file with no prior_load column is refused" with scenarios {
+  expect rate_in_heat_wave("{fleet_header}\nA,{unit_cells}\n", "--windows 2")
+    == refusal("fleet: prior_load: there's no column with this name, on line 2")
+}
+
+test "a prior load under any other heading is refused" with scenarios {
+  heading = each("initial_k", "pre_outage")
+  expect rate_in_heat_wave("{fleet_header},{heading}\nA,{unit_cells},1300\n", "--windows 2")
+    == refusal(
+      "fleet: prior_load: there's no column with this name (no field matches '{heading}'), "
+        + "on line 2"
+    )
+}
+
+test "prior_load is read in any case, whatever the other headings are" with scenarios {
+  fleet = "{fleet_header}, Prior_Load ,priority,peak_load_kva\nA,{unit_cells},1300,1,40\n"
+  expect rate_in_heat_wave(fleet, "--windows 2,4") == CommandResult {
+    stdout: """
+      {title}
+
+      A: class p, hot-spot limit 180 °C, prior load 1300
+      profile     2 h   4 h
+      heat wave  1331  1197
+
+      """,
+  }
 }
 
 test "a damaged file is rated or refused" (in_fleet: Bool, position: u16, byte: u8?)
