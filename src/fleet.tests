@@ -58,6 +58,24 @@ test "a mistyped heading never changes a transformer's values" (slip: Slip, posi
   expect fleet.transformers == intended.transformers and fleet.designs == intended.designs
 }
 
+// Whatever the other headings are, no value is assumed for a column that isn't there.
+test "a file that lacks any one column is refused, by that column's name" (other: Text?) {
+  var headings = csv.column_names<Row>()
+  var cells = "T1,pole,{pole_cells},140,1300".split(',').map(cell => copy cell)
+  column = each(0..headings.size)
+  lacking = copy headings[column]
+  if other is some(heading) {
+    if headings.has(heading.trim().lower_ascii()) { return }  // It's one of the file's own.
+    headings[column] = "\"{heading.replace("\"", "\"\"")}\""
+  } else {
+    _ = headings.remove(column)
+    _ = cells.remove(column)
+  }
+
+  problem = problem_in("{headings.join(",")}\n{cells.join(",")}\n")
+  expect problem.starts_with("{lacking}: there's no column with this name")
+}
+
 test "a design is shared within a class, whatever the limits, and never between classes" {
   fleet =
     parse_rows(["A,pole,{pole_cells},140", "B,pad,{pole_cells},140", "C,pole,{pole_cells},160"])
