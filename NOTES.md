@@ -7,7 +7,6 @@ The figures are for the example's T-101, through 2 h of the heat wave, where the
 - **Should the oil's time constant vary with the load?** The program keeps it fixed. The guide also has a correction for oil exponents below 1, by which an overload heats the oil sooner. That would give about 1551, so short windows are rated too high if the planner expects it. The figure needs checking against the guide's text.
 - **How finely is aging counted?** Each hour ages the insulation at its highest hot-spot, and the cooling afterward isn't counted. Counting by the minute would give 1688, and counting the next 12 hours too would give 1605.
 - **When does an outage begin?** At its profile's first hour. The program doesn't look for the worst hour of the day, so a profile that starts at midnight rates a short outage at night. Started 12 hours later, the same heat wave gives 1755.
-- **What is the starting state?** The temperatures that the transformer settles at under its load before the outage. That load is an optional column, and is nameplate without it. Should it be required? Under a heading with neither `prior` nor `load` in it, it's ignored like any unknown column, and an overloaded transformer is rated too high.
 - **Should a very small prior load be refused?** Any whole number is taken as per mille. So `1.0` meant as nameplate, `70` meant as percent, or a last row cut short from `1300` to `13` all start the transformer cold, and give up to 1731. Only the table's heading shows it.
 - **How large are the allowance and the searched range?** Both are options. The defaults are 180 hours, which is 0.1% of the guide's normal life, and 0 to 3000 per mille.
 - **May transformers of one class have different constants?** Yes. Each is rated by its own, and only those whose constants agree share trajectories.
@@ -19,9 +18,11 @@ The figures are for the example's T-101, through 2 h of the heat wave, where the
 3. For one transformer and profile, a longer window never shows a higher load.
 4. A remembered trajectory is reused only for the same design class, profile, starting state and load, so the budget never changes a table.
 5. The memory budget is never exceeded.
+6. Every transformer is rated from a prior load that its own row gives. Nameplate is never assumed.
 
 ## Other rules
 - A hot-spot exactly on its limit fails. Lost life exactly on the allowance passes. Both go by the simulated numbers, with no margin, so rounding can put a tie on either side: rises of 45.3 and 15.4 in air at 30 °C come out just under a limit of 90.7.
+- A transformer starts at the temperatures that it settles at under its prior load.
 - The moment that the outage begins counts, so a transformer that's already at its limit shows `none`.
 - An hour's ambient holds for that whole hour and reaches the hot-spot at once, and the hour ages the insulation at its highest hot-spot.
 - Lost life is all the aging within the window, normal aging included. Aging while the transformer cools afterward isn't counted.
@@ -29,6 +30,5 @@ The figures are for the example's T-101, through 2 h of the heat wave, where the
 - Ids and profile names can't repeat or be blank, a class can't be blank, and each file needs at least one transformer or profile. Names are compared exactly, apart from the spaces around them.
 - Thermal constants and the allowance must be above 0, temperatures above -273 °C, and loads whole numbers from 0.
 - Blank rows are skipped, whatever their width, even above the header. In the transformers' file, a heading's case doesn't matter and unknown columns are ignored, though their headings can't repeat either.
-- If that file has no `prior_load` column, a heading with `prior` or `load` in it is refused, since it may be the prior load under another name.
 - A profile's hours after the longest window are checked, and not used.
 - The budget's K, M and G are powers of 1,024. When it's full, the trajectory that was used longest ago is forgotten.

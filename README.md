@@ -31,7 +31,7 @@ It exits with 2 for a bad option or file, before it prints any table, and with 3
 
 ## The files
 
-The first is a CSV file with a row for each transformer, and these columns in any order:
+The first is a CSV file with a row for each transformer, and all of these columns, in any order:
 
 | Column | Meaning |
 |-|-|
@@ -42,7 +42,7 @@ The first is a CSV file with a row for each transformer, and these columns in an
 | `oil_exponent`, `winding_exponent` | The guide's n and m, which are 0.8 for a self-cooled unit |
 | `oil_time_hours`, `winding_time_minutes` | The time constants |
 | `hot_spot_limit` | In °C |
-| `prior_load` | The load before the outage, in per mille. Without this column it's 1000 |
+| `prior_load` | The load before the outage, in per mille |
 
 The second has a row for each hour of the outage, counted from 1, and a column of °C for each profile. It has to last as long as the longest window.
 
@@ -69,4 +69,4 @@ The proofs start from the options, rows and profiles as they were parsed, and ta
 - What's supposed of `pow` and `exp`, on generated values of any size that the files allow. The search is also compared with a scan of every load, on drawn ranges, constants and temperatures.
 - That the charge covers the memory that the cache really takes. The bytes that it asks for are checked at their peak, for each budget from 9K to 78K, four from 1M to 4M, and the default. The built program's allocator is checked after each trajectory, for each budget from 1K to 140K with every length of outage, and for the default.
 - Turning the text of the files and options into values, the wording of the title and of each table's heading, and lining up the columns. The whole output is compared with the model's on drawn files and options.
-- That a bad file or option is refused, that a mistyped heading never changes a transformer's values, that blank rows change nothing, and that a damaged file causes no panic.
+- That a bad file or option is refused, that a file that lacks any column is refused, that a mistyped heading never changes a transformer's values, that blank rows change nothing, and that a damaged file causes no panic.

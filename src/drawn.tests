@@ -18,7 +18,7 @@ pub type Run {
 
 // With two of each thing, transformers often differ in only their class, constants, limit or prior
 // load, which is where one could be given another's trajectory or answer.
-fn draw_transformers(edit rng: Rng, has_prior_load: Bool) -> List<Transformer> {
+fn draw_transformers(edit rng: Rng) -> List<Transformer> {
   units = [draw_unit(edit rng), draw_unit(edit rng)]
   List.filled_by(1 + rng.below(5), position => Transformer {
     id: "T{rng.below(10)}-{position}",
@@ -26,16 +26,14 @@ fn draw_transformers(edit rng: Rng, has_prior_load: Bool) -> List<Transformer> {
     unit: Unit {
       ..units[rng.below(2)],
       hot_spot_limit: units[rng.below(2)].hot_spot_limit,
-      prior_load: if has_prior_load { units[rng.below(2)].prior_load } else { 1000 },
+      prior_load: units[rng.below(2)].prior_load,
     },
   })
 }
 
 pub fn draw_run(edit rng: Rng) -> Run {
-  has_prior_load = rng.below(4) > 0
-  transformers = draw_transformers(edit rng, has_prior_load)
-  var columns =
-    transformers[0].cells().keys().filter(column => has_prior_load or column != "prior_load")
+  transformers = draw_transformers(edit rng)
+  var columns = transformers[0].cells().keys()
   rng.shuffle(edit columns)
 
   windows = List.filled_by(1 + rng.below(4), _ => 2 + rng.below(23))

@@ -1,7 +1,7 @@
 // Reads the file of transformers, and groups them by design.
 import csv
 import ./sheet
-import ./thermal { Celsius, Constants, Load, Positive, nameplate }
+import ./thermal { Celsius, Constants, Load, Positive }
 
 type Name = Text where not it.is_blank(), "can't be blank"
 
@@ -16,7 +16,7 @@ data Row {
   oil_time_hours: Positive,
   winding_time_minutes: Positive,
   hot_spot_limit: Celsius,
-  prior_load: Load = nameplate,
+  prior_load: Load,
 }
 
 Row is csv.Csv
@@ -62,15 +62,13 @@ pub type Fleet {
     }
   }
 
-pub type FleetError = empty | repeated_id(line: Int) | unclear_column(heading: Text)
+pub type FleetError = empty | repeated_id(line: Int)
 
 pub FleetError is Shown {
   fn text(self) -> Text {
     match self {
       :empty => "there are no transformers"
       :repeated_id(line) => "id: is the same as an earlier transformer's, on line {line}"
-      :unclear_column(heading) =>
-        "the column \"{heading}\" may hold the prior load, so rename it or add a prior_load column"
     }
   }
 }
@@ -154,30 +152,16 @@ spec fn Fleet.has_the_decoded_rows(self) -> Bool {
   }
 }
 
-// A misnamed prior load would be ignored like any unknown column, and a transformer that's already
-// overloaded would then be rated as if it began at nameplate.
-fn check_prior_load_heading(headings: [Text]) {
-  if headings.has("prior_load") { return }
-
-  // One slip can't spoil both words.
-  for heading in headings {
-    if heading.contains("prior") or heading.contains("load") {
-      fail FleetError.unclear_column(heading)
-    }
-  }
-}
-
 pub fn parse(text: Str) -> Fleet {
   claim if succeeds { result.has_the_decoded_rows() }
 
   cleared = sheet.clear_blank_rows(text)
   var reader = csv.named_reader(cleared, ',')
   reader.rename_columns(name => name.trim().lower_ascii())
-  check_prior_load_heading(reader.names)
 
   var fleet = Fleet {}, ids = Set<Text>()
   while reader.next() {
-    row = reader.decode<Row>(csv.RecordOptions { allow_missing: ["prior_load"], trim_cells: true })
+    row = reader.decode<Row>(csv.RecordOptions { trim_cells: true })
     if ids.has(row.id) { fail FleetError.repeated_id(reader.line) }
     ids.add(row.id)
     fleet.add(row)

@@ -10,24 +10,20 @@ fn problem_in(text: Str) -> Text {
 }
 
 test "each column goes to its own field" {
-  fleet = parse("{fleet_header},prior_load\nT1,pole,55,25,4,0.8,0.9,3,5,140,750\n")
+  fleet = parse("{fleet_header}\nT1,pole,55,25,4,0.8,0.9,3,5,140,750\n")
   expect fleet.designs == [Constants { ..pole, winding_exponent: 0.9 }]
   expect fleet.transformers
     == [Transformer { id: "T1", class: "pole", design: 0, hot_spot_limit: 140.0, prior_load: 750 }]
 }
 
-test "without a prior load, a transformer starts from nameplate" {
-  expect parse_rows(["T1,pole,{pole_cells},140"]).transformers[0].prior_load == 1000
-}
-
 test "beside a prior_load column, other loads are ignored" {
-  fleet = parse("{fleet_header},peak_load,prior_load\nT1,pole,{pole_cells},140,1300,750\n")
+  fleet = parse("peak_load,{fleet_header}\n1300,T1,pole,{pole_cells},140,750\n")
   expect fleet.transformers[0].prior_load == 750
 }
 
 test "a spreadsheet's export is read" {
   header = "\u{feff}Feeder, {fleet_header.upper_ascii()}"
-  fleet = parse("{header}\r\nnorth, T1 ,pole,{pole_cells}, 140\r\n,,,,,,,,,,\r\n")
+  fleet = parse("{header}\r\nnorth, T1 ,pole,{pole_cells}, 140,700\r\n,,,,,,,,,,,\r\n")
   expect fleet.transformers.map(transformer => transformer.id) == ["T1"]
 }
 
@@ -46,7 +42,6 @@ fn mistyped(heading: Str, slip: Slip, position: u8) -> Text {
   letters.map(letter => "{letter}").join("")
 }
 
-// No value in the row is a default, so a column that goes unread shows.
 test "a mistyped heading never changes a transformer's values" (slip: Slip, position: u8) {
   row = "T1,pole,{pole_cells},140,1300"
   var headings = csv.column_names<Row>()
@@ -77,21 +72,24 @@ test "a file that lacks any one column is refused, by that column's name" (other
 }
 
 test "a design is shared within a class, whatever the limits, and never between classes" {
-  fleet =
-    parse_rows(["A,pole,{pole_cells},140", "B,pad,{pole_cells},140", "C,pole,{pole_cells},160"])
+  fleet = parse_rows([
+    "A,pole,{pole_cells},140,700",
+    "B,pad,{pole_cells},140,700",
+    "C,pole,{pole_cells},160,700",
+  ])
   expect fleet.transformers.map(transformer => transformer.design) == [0, 1, 0]
 }
 
 test "a transformer that differs from its class in any constant has its own design" {
   var cells: List<Text> = pole_cells.split(',').map(cell => copy cell)
   cells[each(0..7)] = "1.5"
-  fleet = parse_rows(["A,pole,{pole_cells},140", "B,pole,{cells.join(",")},140"])
+  fleet = parse_rows(["A,pole,{pole_cells},140,700", "B,pole,{cells.join(",")},140,700"])
   expect fleet.transformers[1].design == 1 and fleet.designs[1] != pole
 }
 
 test "a constant has to be a number above 0" {
   bad = each("0", "-1", "nan", "inf", "1e999", "", "hot")
-  expect parse_rows(["A,pole,55,25,4,0.8,0.8,{bad},5,140"]) fails csv.RecordError {
+  expect parse_rows(["A,pole,55,25,4,0.8,0.8,{bad},5,140,700"]) fails csv.RecordError {
     column: "oil_time_hours",
     line: 2,
     ..,
@@ -99,18 +97,19 @@ test "a constant has to be a number above 0" {
 }
 
 test "a mistake is reported with its place" {
-  row = "A,pole,{pole_cells},140"
+  row = "A,pole,{pole_cells},140,700"
   expect problem_in("{fleet_header}\n") == "there are no transformers"
   expect problem_in("{fleet_header}\n{row}\n{row}\n")
     == "id: is the same as an earlier transformer's, on line 3"
-  expect problem_in("{fleet_header}\nA, ,{pole_cells},140\n") == "class: can't be blank, on line 2"
+  expect problem_in("{fleet_header}\nA, ,{pole_cells},140,700\n")
+    == "class: can't be blank, on line 2"
   expect problem_in("{fleet_header}\nA,pole\n")
     == "a row has a different number of cells than the header, on line 2"
-  expect problem_in("{fleet_header},prior_load\n{row},0.75\n")
+  expect problem_in("{fleet_header}\nA,pole,{pole_cells},140,0.75\n")
     == "prior_load: must be a whole number, on line 2"
-  expect problem_in("{fleet_header},prior_load\n{row},-1\n")
+  expect problem_in("{fleet_header}\nA,pole,{pole_cells},140,-1\n")
     == "prior_load: must be 0 or more, on line 2"
-  expect problem_in("{fleet_header},prior_load\n{row},\n")
+  expect problem_in("{fleet_header}\nA,pole,{pole_cells},140,\n")
     == "prior_load: is empty, but must be a whole number, on line 2"
   expect problem_in("id,class\nA,pole\n")
     == "top_oil_rise: there's no column with this name, on line 2"

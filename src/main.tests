@@ -4,8 +4,8 @@ import server/scenarios { CommandResult, run_command, start_command }
 import ./drawn { draw_run }
 import ./samples { fleet_header }
 
-const fleet_file = fleet_header + """
-  ,prior_load
+const fleet_file = """
+  {fleet_header}
   A,pole,55,25,4,0.8,0.8,3,5,180,700
   B,pad,50,28,6.5,0.9,1,4.5,8,180,700
   C,pole,55,25,4,0.8,0.8,3,5,140,700
@@ -166,17 +166,6 @@ test "a bad file is named, and no table is printed" with scenarios {
   })
 }
 
-test "a prior load under another heading isn't taken to be nameplate" with scenarios {
-  heading = each("Prior Load", "prior-load", "PriorLoad", "prior_laod", "preload")
-  with_tool(() => {
-    scenarios.write_file("fleet", "{fleet_header},{heading}\nA,pole,55,25,4,0.8,0.8,3,5,180,1300\n")
-    expect run_command("fleet air --windows 2") == refusal(
-      "fleet: the column \"{heading.lower_ascii()}\" may hold the prior load, "
-        + "so rename it or add a prior_load column"
-    )
-  })
-}
-
 // The cells between a transformer's id and its prior load.
 const unit_cells = "p,55,25,4,0.8,0.8,3,5,180"
 const heat_wave = "hour,heat wave\n1,41\n2,41\n3,41\n4,40\n"
@@ -193,21 +182,31 @@ fn rate_in_heat_wave(fleet: Str, options: Str) -> CommandResult {
 }
 
 test "a file with no prior_load column is refused" with scenarios {
-  expect rate_in_heat_wave("{fleet_header}\nA,{unit_cells}\n", "--windows 2")
+  header = fleet_header.trim_suffix(",prior_load")
+  expect rate_in_heat_wave("{header}\nA,{unit_cells}\n", "--windows 2")
     == refusal("fleet: prior_load: there's no column with this name, on line 2")
 }
 
 test "a prior load under any other heading is refused" with scenarios {
-  heading = each("initial_k", "pre_outage")
-  expect rate_in_heat_wave("{fleet_header},{heading}\nA,{unit_cells},1300\n", "--windows 2")
-    == refusal(
-      "fleet: prior_load: there's no column with this name (no field matches '{heading}'), "
-        + "on line 2"
-    )
+  heading = each(
+    "initial_k",
+    "pre_outage",
+    "Prior Load",
+    "prior-load",
+    "PriorLoad",
+    "prior_laod",
+    "preload",
+  )
+  header = fleet_header.replace("prior_load", heading)
+  expect rate_in_heat_wave("{header}\nA,{unit_cells},1300\n", "--windows 2") == refusal(
+    "fleet: prior_load: there's no column with this name "
+      + "(no field matches '{heading.lower_ascii()}'), on line 2"
+  )
 }
 
 test "prior_load is read in any case, whatever the other headings are" with scenarios {
-  fleet = "{fleet_header}, Prior_Load ,priority,peak_load_kva\nA,{unit_cells},1300,1,40\n"
+  header = fleet_header.replace("prior_load", " Prior_Load ")
+  fleet = "{header},priority,peak_load_kva\nA,{unit_cells},1300,1,40\n"
   expect rate_in_heat_wave(fleet, "--windows 2,4") == CommandResult {
     stdout: """
       {title}

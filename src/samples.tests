@@ -15,4 +15,4 @@ pub const pole = Constants {
 pub fn steady_air(celsius: Celsius, hours: Size) -> List<Celsius> { List.filled(hours, celsius) }
 
 pub const fleet_header = "id,class,top_oil_rise,hot_spot_rise,loss_ratio,oil_exponent,"
-  + "winding_exponent,oil_time_hours,winding_time_minutes,hot_spot_limit"
+  + "winding_exponent,oil_time_hours,winding_time_minutes,hot_spot_limit,prior_load"

@@ -5,7 +5,7 @@ import ./proofs/floats { at_most }
 
 // A load, in thousandths of nameplate.
 pub type Load = Int where it >= 0, "must be 0 or more"
-pub const nameplate = 1000
+const nameplate = 1000
 
 // The guide's aging curve takes absolute zero as -273 °C, and not as -273.15.
 const zero_celsius_in_kelvins = 273.0
