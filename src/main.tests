@@ -219,6 +219,60 @@ test "prior_load is read in any case, whatever the other headings are" with scen
   }
 }
 
+fn warning(count: Int, total: Int, first: Str) -> Text {
+  "loadtables: warning: prior_load is in per mille, and is from 1 to 199 "
+    + "for {count} of {total} transformers, first {first}\n"
+}
+
+test "a prior load in percent or per unit is read as per mille, with a warning" with scenarios {
+  (cell, per_mille, rating) = each(("130", 130, 1726), ("1.0", 1, 1731))
+  expect rate_in_heat_wave("{fleet_header}\nA,{unit_cells},{cell}\n", "--windows 2")
+    == CommandResult {
+      stdout: """
+        {title}
+
+        A: class p, hot-spot limit 180 °C, prior load {per_mille}
+        profile     2 h
+        heat wave  {rating}
+
+        """,
+      stderr: warning(1, 1, "A"),
+    }
+}
+
+test "the warning counts the prior loads from 1 to 199, and names the first" with scenarios {
+  fleet = """
+    {fleet_header}
+    A,{unit_cells},0
+    B,{unit_cells},199
+    C,{unit_cells},200
+    D,{unit_cells},1
+    """
+  expect rate_in_heat_wave(fleet, "--windows 2,4") == CommandResult {
+    stdout: """
+      {title}
+
+      A: class p, hot-spot limit 180 °C, prior load 0
+      profile     2 h   4 h
+      heat wave  1731  1488
+
+      B: class p, hot-spot limit 180 °C, prior load 199
+      profile     2 h   4 h
+      heat wave  1720  1482
+
+      C: class p, hot-spot limit 180 °C, prior load 200
+      profile     2 h   4 h
+      heat wave  1720  1482
+
+      D: class p, hot-spot limit 180 °C, prior load 1
+      profile     2 h   4 h
+      heat wave  1731  1488
+
+      """,
+    stderr: warning(2, 4, "B"),
+  }
+}
+
 test "a damaged file is rated or refused" (in_fleet: Bool, position: u16, byte: u8?)
     with scenarios {
   var damaged = copy (if in_fleet { fleet_file } else { air_file }).bytes
