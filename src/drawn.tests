@@ -1,6 +1,7 @@
 // Draws the files and options of a whole run, and works out from the model what it has to print.
 import random { Rng }
 import ./model { Unit, draw, draw_air, draw_unit }
+import ./samples { warning }
 
 data Transformer { id: Text, class: Text, unit: Unit }
 data Profile { name: Text, air: List<F64> }
@@ -16,17 +17,23 @@ pub type Run {
   memory: Text,
 }
 
+// It's often on either side of an end of the range that's warned of.
+fn draw_prior_load(edit rng: Rng) -> Int {
+  if rng.below(3) == 0 { [0, 1, 199, 200][rng.below(4)] } else { rng.below(1500) }
+}
+
 // With two of each thing, transformers often differ in only their class, constants, limit or prior
 // load, which is where one could be given another's trajectory or answer.
 fn draw_transformers(edit rng: Rng) -> List<Transformer> {
   units = [draw_unit(edit rng), draw_unit(edit rng)]
+  prior_loads = [draw_prior_load(edit rng), draw_prior_load(edit rng)]
   List.filled_by(1 + rng.below(5), position => Transformer {
     id: "T{rng.below(10)}-{position}",
     class: ["pole", "pad"][rng.below(2)],
     unit: Unit {
       ..units[rng.below(2)],
       hot_spot_limit: units[rng.below(2)].hot_spot_limit,
-      prior_load: units[rng.below(2)].prior_load,
+      prior_load: prior_loads[rng.below(2)],
     },
   })
 }
@@ -94,6 +101,18 @@ pub fn Run.air_file(self) -> Text {
 pub fn Run.options(self) -> Text {
   "--windows {@windows.map(window => "{window}").join(",")} --allowance {@allowance} "
     + "--min-load {@bottom} --max-load {@top} --memory {@memory}"
+}
+
+// All that goes to standard error.
+pub fn Run.expected_warning(self) -> Text {
+  var ids = List<Text>()
+  for transformer in @transformers {
+    if transformer.unit.prior_load != 0 and transformer.unit.prior_load < 200 {
+      ids.push(transformer.id)
+    }
+  }
+
+  if ids.is_empty() { "" } else { warning(ids.size, @transformers.size, ids[0]) }
 }
 
 // The lines of the output, with one space between cells.

@@ -79,6 +79,17 @@ fn run(options: Options) {
   claim Simulator.new.calls.size <= 1  // A second would have a budget of its own.
   claim never uses Console except [print_tables]
 
+  // A finished run warns if, and only if, some prior load is from 1 to 199.
+  claim if succeeds {
+    any fleet.parse returned units {
+      (Log.line called) == units.transformers.any(transformer => 1 <= transformer.prior_load <= 199)
+    }
+  }
+
+  // It warns at most once, after the last table and before the report for --stats.
+  claim Log.line.calls.size <= 1 and if fails { Log.line never called }
+  claim before Log.line(_) { print_tables returned _ and io.print_error never called }
+
   fleet_text = read_file(options.transformers)
   units = fleet.parse(fleet_text) catch e {
     fail Failure.bad_input("{options.transformers.text()}: {e}")

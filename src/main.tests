@@ -2,7 +2,7 @@
 import random
 import server/scenarios { CommandResult, run_command, start_command }
 import ./drawn { draw_run }
-import ./samples { fleet_header }
+import ./samples { fleet_header, warning }
 
 const fleet_file = """
   {fleet_header}
@@ -67,7 +67,7 @@ test "the whole output agrees with the model, on drawn files and options" (seed:
     scenarios.write_file("fleet", drawn.fleet_file())
     scenarios.write_file("air", drawn.air_file())
     result = run_command("fleet air {drawn.options()}")
-    expect result.exit_code == 0 and result.stderr.is_empty()
+    expect result.exit_code == 0 and result.stderr == drawn.expected_warning()
     expect result.stdout.lines().map(line => line.words().list().join(" "))
       == drawn.expected_lines()
   })
@@ -217,11 +217,6 @@ test "prior_load is read in any case, whatever the other headings are" with scen
 
       """,
   }
-}
-
-fn warning(count: Int, total: Int, first: Str) -> Text {
-  "loadtables: warning: prior_load is in per mille, and is from 1 to 199 "
-    + "for {count} of {total} transformers, first {first}\n"
 }
 
 test "a prior load in percent or per unit is read as per mille, with a warning" with scenarios {

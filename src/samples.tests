@@ -16,3 +16,8 @@ pub fn steady_air(celsius: Celsius, hours: Size) -> List<Celsius> { List.filled(
 
 pub const fleet_header = "id,class,top_oil_rise,hot_spot_rise,loss_ratio,oil_exponent,"
   + "winding_exponent,oil_time_hours,winding_time_minutes,hot_spot_limit,prior_load"
+
+pub fn warning(count: Int, total: Int, first: Str) -> Text {
+  "loadtables: warning: prior_load is in per mille, and is from 1 to 199 "
+    + "for {count} of {total} transformers, first {first}\n"
+}
