@@ -7,7 +7,6 @@ The figures are for the example's T-101, through 2 h of the heat wave, where the
 - **Should the oil's time constant vary with the load?** The program keeps it fixed. The guide also has a correction for oil exponents below 1, by which an overload heats the oil sooner. That would give about 1551, so short windows are rated too high if the planner expects it. The figure needs checking against the guide's text.
 - **How finely is aging counted?** Each hour ages the insulation at its highest hot-spot, and the cooling afterward isn't counted. Counting by the minute would give 1688, and counting the next 12 hours too would give 1605.
 - **When does an outage begin?** At its profile's first hour. The program doesn't look for the worst hour of the day, so a profile that starts at midnight rates a short outage at night. Started 12 hours later, the same heat wave gives 1755.
-- **Should a very small prior load be refused?** Any whole number is taken as per mille. So `1.0` meant as nameplate, `70` meant as percent, or a last row cut short from `1300` to `13` all start the transformer cold, and give up to 1731. Only the table's heading shows it.
 - **How large are the allowance and the searched range?** Both are options. The defaults are 180 hours, which is 0.1% of the guide's normal life, and 0 to 3000 per mille.
 - **May transformers of one class have different constants?** Yes. Each is rated by its own, and only those whose constants agree share trajectories.
 - **What does the memory budget cover?** The remembered trajectories and their bookkeeping. It leaves out the input files, the program itself and the table that it's working on.
@@ -19,6 +18,7 @@ The figures are for the example's T-101, through 2 h of the heat wave, where the
 4. A remembered trajectory is reused only for the same design class, profile, starting state and load, so the budget never changes a table.
 5. The memory budget is never exceeded.
 6. Every transformer is rated from a prior load that its own row gives. Nameplate is never assumed.
+7. A finished run warns if, and only if, some prior load is from 1 to 199. The warning changes neither standard output nor the exit code.
 
 ## Other rules
 - A hot-spot exactly on its limit fails. Lost life exactly on the allowance passes. Both go by the simulated numbers, with no margin, so rounding can put a tie on either side: rises of 45.3 and 15.4 in air at 30 °C come out just under a limit of 90.7.

@@ -44,6 +44,12 @@ The first is a CSV file with a row for each transformer, and all of these column
 | `hot_spot_limit` | In °C |
 | `prior_load` | The load before the outage, in per mille |
 
+A prior load is always read as per mille, so 130% is written `1300`. One from 1 to 199 may have been meant as percent or per unit, and its table would then be too high. It's rated as written and the exit code is still 0, but one line goes to standard error, after the last table and before any `--stats` report:
+
+    loadtables: warning: prior_load is in per mille, and is from 1 to 199 for 2 of 4 transformers, first B
+
+**A value in the wrong unit goes unnoticed if it's 200 or more,** as `210` meant as percent would. A run that's refused, or that loses its output, gives no warning.
+
 The second has a row for each hour of the outage, counted from 1, and a column of °C for each profile. It has to last as long as the longest window.
 
     hour,heat wave,autumn storm,ice storm
@@ -54,7 +60,8 @@ The second has a row for each hour of the outage, counted from 1, and a column o
 
 The proofs start from the options, rows and profiles as they were parsed, and take the program's own simulation as what "passes" means. They say nothing of a run that panics.
 
-- A run that prints all its tables prints the title, and then one table for each transformer, in the file's order, and nothing else.
+- A run that prints all its tables prints the title, and then one table for each transformer, in the file's order, and nothing else on standard output.
+- A finished run warns if, and only if, some prior load is from 1 to 199. It warns once, after the last table and before any `--stats` report.
 - Each cell was searched with its own transformer's constants, limit and prior load, its row's profile, its column's window, and the planner's allowance and range. This stops at the grid of cells that a library lines up in columns.
 - Each cell's load is in the range and passes both tests, in every simulated hour of its window. One per mille more fails, unless the load is the top of the range. A cell says `none` only if the bottom of the range fails.
 - More load is never cooler and never ages the insulation less, for any constants, temperatures and loads, with rounding included. So no load further up the range passes, `none` means that no load in it passes, and every load below a printed one passes too. **This supposes** that the library's `pow` and `exp` behave as the exact functions do on the numbers that they're given: a larger argument never gives less, no result is negative, and `exp` of a negative number is at most 1. That is only tested.
@@ -69,4 +76,5 @@ The proofs start from the options, rows and profiles as they were parsed, and ta
 - What's supposed of `pow` and `exp`, on generated values of any size that the files allow. The search is also compared with a scan of every load, on drawn ranges, constants and temperatures.
 - That the charge covers the memory that the cache really takes. The bytes that it asks for are checked at their peak, for each budget from 9K to 78K, four from 1M to 4M, and the default. The built program's allocator is checked after each trajectory, for each budget from 1K to 140K with every length of outage, and for the default.
 - Turning the text of the files and options into values, the wording of the title and of each table's heading, and lining up the columns. The whole output is compared with the model's on drawn files and options.
+- The warning's wording, its counts and the id that it names, which are compared with the model's too. That it leaves the exit code alone, and that a run that's refused or loses its output gives none.
 - That a bad file or option is refused, that a file that lacks any column is refused, that a mistyped heading never changes a transformer's values, that blank rows change nothing, and that a damaged file causes no panic.

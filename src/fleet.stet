@@ -170,3 +170,13 @@ pub fn parse(text: Str) -> Fleet {
   if fleet.transformers.is_empty() { fail FleetError.empty }
   fleet
 }
+
+// A prior load this light may be real, or it may have been written in percent or per unit.
+fn has_doubtful_prior_load(transformer: Transformer) -> Bool { 1 <= transformer.prior_load <= 199 }
+
+pub fn Fleet.prior_load_warning(self) -> Text? {
+  first = try @transformers.first_where(has_doubtful_prior_load)
+  count = @transformers.count(has_doubtful_prior_load)
+  "prior_load is in per mille, and is from 1 to 199 "
+    + "for {count} of {@transformers.size} transformers, first {first.id}"
+}

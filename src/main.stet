@@ -110,6 +110,10 @@ fn run(options: Options) {
   var simulator =
     Simulator.new(units.designs, weather.map(profile => profile.ambient), options.memory.bytes)
   print_tables(study, units.transformers, edit simulator)
+  if units.prior_load_warning() is some(warning) {
+    Log.line("loadtables: warning: {system.unquoted_line(warning)}")
+  }
+
   if options.stats { io.print_error(simulator.summary()) }
 }
 

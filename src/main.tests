@@ -268,6 +268,26 @@ test "the warning counts the prior loads from 1 to 199, and names the first" wit
   }
 }
 
+const light_fleet = "{fleet_header}\nA,{unit_cells},130\n"
+
+test "the warning comes before the report for --stats" with scenarios {
+  expect rate_in_heat_wave(light_fleet, "--windows 2 --min-load 900 --max-load 900 --stats").stderr
+    == warning(1, 1, "A") + "1 trajectories simulated, 0 reused, 9216 of 67108864 bytes used\n"
+}
+
+test "the warning is one line, with the whole id" with scenarios {
+  long = "T".repeat(2000)
+  (id, shown) =
+    each(("Elm St, é", "Elm St, é"), ("A\n\u{1b}[2J", `A\x0a\x1b[2J`), (long[..], long[..]))
+  fleet = "{fleet_header}\n\"{id}\",{unit_cells},130\n"
+  expect rate_in_heat_wave(fleet, "--windows 2").stderr == warning(1, 1, shown)
+}
+
+test "a run that's refused gives no warning" with scenarios {
+  expect rate_in_heat_wave(light_fleet, "--windows 8")
+    == refusal("air: the profiles last 4 h, which is less than the 8 h window")
+}
+
 test "a damaged file is rated or refused" (in_fleet: Bool, position: u16, byte: u8?)
     with scenarios {
   var damaged = copy (if in_fleet { fleet_file } else { air_file }).bytes
@@ -280,10 +300,13 @@ test "a damaged file is rated or refused" (in_fleet: Bool, position: u16, byte: 
   })
 }
 
-test "a reader that goes away ends the tool with 141" with scenarios {
+test "a reader that goes away ends the tool with 141, and no warning" with scenarios {
+  fleet = each(fleet_file, light_fleet)
   with_tool(() => {
+    scenarios.write_file("fleet", fleet)
     process = start_command("fleet air --windows 2")
     process.close_output()
     expect process.wait_for_exit(1m) == 141
+    expect process.stderr().is_empty()
   })
 }

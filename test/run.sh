@@ -31,10 +31,20 @@ for memory in 256K 1G; do
 done
 grep -q ' 262144 of 262144 bytes used' stats-256K
 
-# Output that's lost is reported.
+# Where both streams go to one file, the warning follows the last table.
+sed 's/,400$/,40/' fleet.csv > percent.csv
+"$PROGRAM" percent.csv air.csv > expected 2> /dev/null
+echo 'loadtables: warning: prior_load is in per mille, and is from 1 to 199' \
+  'for 2858 of 20000 transformers, first T0' >> expected
+"$PROGRAM" percent.csv air.csv > both 2>&1
+cmp expected both
+
+# Output that's lost is reported, with no warning. A warning that's lost changes nothing.
 if [ -w /dev/full ]; then
   code=0
-  "$PROGRAM" fleet.csv air.csv > /dev/full 2> err || code=$?
+  "$PROGRAM" percent.csv air.csv > /dev/full 2> err || code=$?
   test $code = 3
   grep -q 'the output is incomplete' err
+  test "$(grep -c . err)" = 1
+  "$PROGRAM" percent.csv air.csv > /dev/null 2> /dev/full
 fi
