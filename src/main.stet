@@ -17,6 +17,9 @@ type Failure = bad_input(Text) | write_failed(Text)
 // Nothing is printed but the tables, or the help that's shown in their place.
 claim never uses Console except [print_tables, cli.read, cli.report]
 
+// Nothing is logged but run's warning, or the reason why a run didn't finish.
+claim never uses Log except [run, report_error, cli.report]
+
 // The tables are worked out from the options and the files as they were read.
 claim before print_tables(study, _, simulator) {
   any cli.read<Options>(_, _, _, _, _) returned options {
