@@ -1,15 +1,7 @@
 # Notes
 
 ## Open questions about the spec
-The figures are for the example's T-101, through 2 h of the heat wave, where the program prints 1612.
-
-- **Which thermal model?** The spec names none. The program uses the top-oil and hot-spot equations of IEEE C57.91, clause 7, and that guide's aging curve for insulation that ages normally at 110 °C. Older paper, rated at 95 °C, ages faster than the program assumes, and would be rated 1401. Should the paper be a column?
-- **Should the oil's time constant vary with the load?** The program keeps it fixed. The guide also has a correction for oil exponents below 1, by which an overload heats the oil sooner. That would give about 1551, so short windows are rated too high if the planner expects it. The figure needs checking against the guide's text.
-- **How finely is aging counted?** Each hour ages the insulation at its highest hot-spot, and the cooling afterward isn't counted. Counting by the minute would give 1688, and counting the next 12 hours too would give 1605.
-- **When does an outage begin?** At its profile's first hour. The program doesn't look for the worst hour of the day, so a profile that starts at midnight rates a short outage at night. Started 12 hours later, the same heat wave gives 1755.
-- **How large are the allowance and the searched range?** Both are options. The defaults are 180 hours, which is 0.1% of the guide's normal life, and 0 to 3000 per mille.
-- **May transformers of one class have different constants?** Yes. Each is rated by its own, and only those whose constants agree share trajectories.
-- **What does the memory budget cover?** The remembered trajectories and their bookkeeping. It leaves out the input files, the program itself and the table that it's working on.
+- **When does an outage begin?** At its profile's first hour. The program doesn't look for the worst hour of the day, so a profile that starts at midnight rates a short outage at night. The example's T-101 is rated 1612 for 2 h of the heat wave, and would be rated 1755 if it started 12 hours later.
 
 ## Rules that must always hold
 1. A printed load is safe: all through the window, the hot-spot stays under its limit and the lost life fits the allowance.
@@ -21,14 +13,19 @@ The figures are for the example's T-101, through 2 h of the heat wave, where the
 7. A finished run warns if, and only if, some prior load is from 1 to 199. The warning changes neither standard output nor the exit code.
 
 ## Other rules
+- The thermal model is the top-oil and hot-spot equations of IEEE C57.91, clause 7, with that guide's aging curve for paper that ages normally at 110 °C.
+- The oil's time constant is used as the planner gives it, at every load.
 - A hot-spot exactly on its limit fails. Lost life exactly on the allowance passes. Both go by the simulated numbers, with no margin, so rounding can put a tie on either side: rises of 45.3 and 15.4 in air at 30 °C come out just under a limit of 90.7.
-- A transformer starts at the temperatures that it settles at under its prior load.
+- The start is steady: a transformer begins at the temperatures that it settles at under its prior load.
 - The moment that the outage begins counts, so a transformer that's already at its limit shows `none`.
 - An hour's ambient holds for that whole hour and reaches the hot-spot at once, and the hour ages the insulation at its highest hot-spot.
 - Lost life is all the aging within the window, normal aging included. Aging while the transformer cools afterward isn't counted.
+- The allowance defaults to 180 hours, which is 0.1% of the guide's normal life, and the searched range to 0 to 3000 per mille.
+- Transformers of one class may have different constants. Each is rated by its own, and only those whose constants agree share trajectories.
 - Transformers and profiles are printed in their files' order, and windows from the shortest, once each.
 - Ids and profile names can't repeat or be blank, a class can't be blank, and each file needs at least one transformer or profile. Names are compared exactly, apart from the spaces around them.
 - Thermal constants and the allowance must be above 0, temperatures above -273 °C, and loads whole numbers from 0.
 - Blank rows are skipped, whatever their width, even above the header. In the transformers' file, a heading's case doesn't matter and unknown columns are ignored, though their headings can't repeat either.
 - A profile's hours after the longest window are checked, and not used.
+- The memory budget covers the remembered trajectories and their bookkeeping. It leaves out the input files, the program itself and the table that it's working on.
 - The budget's K, M and G are powers of 1,024. When it's full, the trajectory that was used longest ago is forgotten.

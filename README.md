@@ -1,6 +1,8 @@
 # Emergency Loading Tables
 
-Prints how hard each distribution transformer can be pushed when a neighbor fails. For each ambient profile and outage window, it finds the highest load, in thousandths of nameplate, whose hot-spot stays under its limit and whose loss of insulation life fits an allowance. The thermal model is that of IEEE C57.91, clause 7, with fixed time constants. NOTES.md lists what it assumes.
+Prints how hard each distribution transformer can be pushed when a neighbor fails. For each ambient profile and outage window, it finds the highest load, in thousandths of nameplate, whose hot-spot stays under its limit and whose loss of insulation life fits an allowance.
+
+The thermal model is that of IEEE C57.91, clause 7, with 110 °C paper. The oil's time constant is used as you give it, at every load. **A model that shortens it under overload would rate short windows lower.** NOTES.md lists what else is assumed.
 
 ## Running it
 
@@ -60,7 +62,7 @@ The second has a row for each hour of the outage, counted from 1, and a column o
 
 The proofs start from the options, rows and profiles as they were parsed, and take the program's own simulation as what "passes" means. They say nothing of a run that panics.
 
-- A run that prints all its tables prints the title, and then one table for each transformer, in the file's order, and nothing else on standard output.
+- A run that prints all its tables prints the title, and then one table for each transformer, in the file's order, and nothing else on standard output. Help and usage errors are outside this claim.
 - A finished run warns if, and only if, some prior load is from 1 to 199. It warns once, after the last table and before any `--stats` report.
 - Each cell was searched with its own transformer's constants, limit and prior load, its row's profile, its column's window, and the planner's allowance and range. This stops at the grid of cells that a library lines up in columns.
 - Each cell's load is in the range and passes both tests, in every simulated hour of its window. One per mille more fails, unless the load is the top of the range. A cell says `none` only if the bottom of the range fails.
