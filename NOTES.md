@@ -1,22 +1,27 @@
 # Notes
 
 ## Open questions about the spec
-- **When does an outage begin?** At its profile's first hour. The program doesn't look for the worst hour of the day, so a profile that starts at midnight rates a short outage at night. The example's T-101 is rated 1612 for 2 h of the heat wave, and would be rated 1755 if it started 12 hours later.
+None.
 
 ## Rules that must always hold
-1. A printed load is safe: all through the window, the hot-spot stays under its limit and the lost life fits the allowance.
-2. A printed load is the highest in the searched range that passes both tests. One per mille more fails a test, unless the load is the top of the range.
-3. For one transformer and profile, a longer window never shows a higher load.
-4. A remembered trajectory is reused only for the same design class, profile, starting state and load, so the budget never changes a table.
-5. The memory budget is never exceeded.
+1. A printed load is safe: from every chosen start and all through the window, the hot-spot stays under its limit and the lost life fits the allowance.
+2. A printed load is the highest in the searched range that passes both tests. One per mille more fails a test from some chosen start, unless the load is the top of the range.
+3. For one transformer and profile, a longer window never shows a higher load, whatever the starts.
+4. A remembered trajectory is reused only for the same design class, profile, starting state, starts and load, so the budget never changes a load or a named start.
+5. The memory budget is never exceeded. One budget covers all the starts.
 6. Every transformer is rated from a prior load that its own row gives. Nameplate is never assumed.
 7. A finished run warns if, and only if, some prior load is from 1 to 199. The warning changes neither standard output nor the exit code.
+8. With several starts, each cell is exactly the lowest that those starts give one at a time, with `none` lowest. The start named under it is the first in the span's order that gives that cell, and the top of the range has `-`.
 
 ## Other rules
 - The thermal model is the top-oil and hot-spot equations of IEEE C57.91, clause 7, with that guide's aging curve for paper that ages normally at 110 °C.
 - The oil's time constant is used as the planner gives it, at every load.
 - A hot-spot exactly on its limit fails. Lost life exactly on the allowance passes. Both go by the simulated numbers, with no margin, so rounding can put a tie on either side: rises of 45.3 and 15.4 in air at 30 °C come out just under a limit of 90.7.
-- The start is steady: a transformer begins at the temperatures that it settles at under its prior load.
+- Without `--start`, an outage begins at hour 1.
+- An outage that starts at hour 15 has hour 15's air in its first hour. Profiles that last a whole number of days repeat. In others, the longest window has to fit from every chosen start, so they refuse `any` and any span that goes round the end.
+- An hour in `--start` is digits alone, with no sign or space, and `any` is in lower case.
+- A run with several starts shouldn't take longer than a run for each would in all.
+- At whatever hour, the start is steady: a transformer begins at the temperatures that it settles at under its prior load.
 - The moment that the outage begins counts, so a transformer that's already at its limit shows `none`.
 - An hour's ambient holds for that whole hour and reaches the hot-spot at once, and the hour ages the insulation at its highest hot-spot.
 - Lost life is all the aging within the window, normal aging included. Aging while the transformer cools afterward isn't counted.
@@ -26,6 +31,6 @@
 - Ids and profile names can't repeat or be blank, a class can't be blank, and each file needs at least one transformer or profile. Names are compared exactly, apart from the spaces around them.
 - Thermal constants and the allowance must be above 0, temperatures above -273 °C, and loads whole numbers from 0.
 - Blank rows are skipped, whatever their width, even above the header. In the transformers' file, a heading's case doesn't matter and unknown columns are ignored, though their headings can't repeat either.
-- A profile's hours after the longest window are checked, and not used.
+- A profile's hours that no outage reaches are checked, and not used.
 - The memory budget covers the remembered trajectories and their bookkeeping. It leaves out the input files, the program itself and the table that it's working on.
 - The budget's K, M and G are powers of 1,024. When it's full, the trajectory that was used longest ago is forgotten.
