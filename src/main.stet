@@ -9,6 +9,7 @@ import ./options { Options }
 import ./profiles
 import ./rating { LoadRange }
 import ./simulator { Simulator }
+import ./starts
 import ./tables { Study }
 
 // The ways that a run can fail. Each one holds the message for the user.
@@ -103,15 +104,22 @@ fn run(options: Options) {
     fail Failure.bad_input("{options.profiles.text()}: {e}")
   }
 
+  choice = options.start else starts.Choice { hour: 1 }
+  start = choice.hour_in(weather[0].ambient.size, options.windows.longest()) catch e {
+    fail Failure.bad_input("--start: {e}")
+  }
+
   study = Study {
     profile_names: weather.map(profile => profile.name),
     windows: options.windows.hours,
     allowance: options.allowance,
     range: LoadRange { bottom: options.min_load, top: options.max_load },
+    start,
+    is_start_chosen: options.start is not none,
   }
 
-  var simulator =
-    Simulator.new(units.designs, weather.map(profile => profile.ambient), options.memory.bytes)
+  air = weather.map(profile => starts.air_from(start, profile.ambient, options.windows.longest()))
+  var simulator = Simulator.new(units.designs, air, options.memory.bytes)
   print_tables(study, units.transformers, edit simulator)
   if units.prior_load_warning() is some(warning) {
     Log.line("loadtables: warning: {system.unquoted_line(warning)}")

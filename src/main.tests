@@ -310,3 +310,80 @@ test "a reader that goes away ends the tool with 141, and no warning" with scena
     expect process.stderr().is_empty()
   })
 }
+
+// A day's air, from midnight.
+const hot_day: List<Int> = [
+  29, 28, 27, 27, 27, 28, 29, 30, 32, 34, 36, 38, 39, 40, 41, 41, 41, 40, 39, 38, 36, 34, 32, 30,
+]
+
+const two_days: List<Int> = hot_day.map(celsius => celsius - 8) + hot_day
+const forecast: List<Int> = copy two_days[..30]
+
+const pole_cells = "pole-25,55,25,4,0.8,0.8,3,5"
+const t101 = "T-101,{pole_cells},180,700"
+const t101_heading = "T-101: class pole-25, hot-spot limit 180 °C, prior load 700"
+
+// `names` is the header after `hour`, and has a name for each of `profiles`.
+fn rate_in(rows: Str, names: Str, profiles: [List<Int>], options: Str) -> CommandResult {
+  var air = "hour,{names}\n", result = CommandResult {}
+  for hour in 0..profiles[0].size {
+    air.add("{hour + 1},{profiles.map(profile => "{profile[hour]}").join(",")}\n")
+  }
+
+  with_tool(() => {
+    scenarios.write_file("fleet", "{fleet_header}\n{rows}\n")
+    scenarios.write_file("air", air)
+    result = run_command("fleet air {options}")
+  })
+
+  result
+}
+
+test "an outage begins at the chosen hour, and a day repeats" with scenarios {
+  expect rate_in(t101, "heat wave", [hot_day], "--start 23 --windows 2,4,24") == CommandResult {
+    stdout: """
+      {title}, starting at hour 23
+
+      {t101_heading}
+      profile     2 h   4 h  24 h
+      heat wave  1720  1527  1147
+
+      """,
+  }
+}
+
+test "--start 1 changes only the title" with scenarios {
+  with_tool(() => {
+    expect run_command("fleet air --windows 2,4 --start 1 --stats") == CommandResult {
+      stdout: expected.replace(title, "{title}, starting at hour 1"),
+      stderr: run_command("fleet air --windows 2,4 --stats").stderr,
+    }
+  })
+}
+
+test "a start that isn't in the file is refused" with scenarios {
+  expect rate_in(t101, "heat wave", [hot_day], "--start 25 --windows 2")
+    == refusal("--start: hour 25 isn't in the profiles, which last 24 h")
+}
+
+test "the longest window has to fit in profiles that aren't whole days" with scenarios {
+  expect rate_in(t101, "forecast", [forecast], "--start 7 --windows 2,24").exit_code == 0
+  expect rate_in(t101, "forecast", [forecast], "--start 8 --windows 2,24") == refusal(
+    "--start: the 24 h window doesn't fit from hour 8, since the profiles last 30 h, "
+      + "and only whole days repeat"
+  )
+}
+
+test "profiles shorter than the longest window are refused as such, with any start" with scenarios {
+  expect rate_in_heat_wave(light_fleet, "--windows 8 --start {each(1, 2, 9)}")
+    == refusal("air: the profiles last 4 h, which is less than the 8 h window")
+}
+
+test "a start in any other form is refused" with scenarios {
+  with_tool(() => {
+    for start in ["", "0", "-3", "+3", "1.0", "1,2", "3pm", "99999999999999999999"] {
+      expect run_command("fleet air --windows 2 --start={start}")
+        == refusal("--start must be an hour from 1, such as 15 (see --help)")
+    }
+  })
+}

@@ -2,10 +2,9 @@
 import csv
 import ./rating { Window }
 import ./sheet
-import ./simulator { Ambient }
 import ./thermal { Celsius }
 
-pub data Profile { name: Text, ambient: Ambient }
+pub data Profile { name: Text, ambient: List<Celsius> }
 
 pub type ProfileError =
   | bad_header
@@ -28,7 +27,7 @@ pub ProfileError is Shown {
 
 fn parse_temperature(cell: Str) -> Celsius? { Celsius.of(try cell.trim().to_float()) }
 
-// Checks the whole file, and returns the hours of each profile that the longest window covers.
+// Returns at least one profile. They all have the file's hours, which the longest window fits in.
 pub fn parse(text: Str, longest: Window) -> List<Profile> {
   cleared = sheet.clear_blank_rows(text)
   var reader = csv.named_reader(cleared, ',')
@@ -45,7 +44,7 @@ pub fn parse(text: Str, longest: Window) -> List<Profile> {
     for column, edit profile in profiles {
       celsius = parse_temperature(reader.row[column + 1])
         else fail ProfileError.bad_temperature(profile.name, reader.line)
-      if profile.ambient.size < longest { profile.ambient.push(celsius) }
+      profile.ambient.push(celsius)
     }
   }
 

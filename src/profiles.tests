@@ -10,11 +10,10 @@ test "each column is a profile" {
   ]
 }
 
-test "hours after the longest window are checked, and not kept" {
+test "hours after the longest window are checked and kept" {
   var text = "hour,a\n"
   for hour in 1..=48 { text.add("{hour},{hour}\n") }
-  expect parse(text, longest: 3)[0].ambient == [1.0, 2.0, 3.0]
-  expect parse(text, longest: 24)[0].ambient.size == 24
+  expect parse(text, longest: each(3, 24))[0].ambient == List.filled_by(48, hour => F64(hour + 1))
   expect problem_in(text + "49,x\n") == "a: must be a temperature above -273, on line 50"
 }
 

@@ -4,6 +4,7 @@ import unicode
 import ./fleet { Transformer }
 import ./rating { Limits, LoadRange, Question, Window, highest_loads }
 import ./simulator { Ambient, Outage, Simulator }
+import ./starts { FileHour }
 import ./thermal { Constants, Load, Positive }
 
 // What all the tables of a run have in common.
@@ -12,11 +13,17 @@ pub data Study {
   windows: List<Window>,
   allowance: Positive,
   range: LoadRange,
+  start: FileHour = 1,
+  is_start_chosen: Bool = false,  // The title only names a start that the planner chose.
+}
+
+fn Study.start_phrase(self) -> Text {
+  if @is_start_chosen { ", starting at hour {@start}" } else { "" }
 }
 
 pub fn Study.title(self) -> Text {
   "Highest load in per mille of nameplate, searched from {@range.bottom} to {@range.top}, "
-    + "losing at most {@allowance} h of life\n"
+    + "losing at most {@allowance} h of life{@start_phrase()}\n"
 }
 
 fn heading(transformer: Transformer) -> Text {
