@@ -1,6 +1,6 @@
 // The two tests that a load has to pass, and the search for the highest load that passes them.
-import ./simulator { Ambient, Outage, Simulator, fresh_trajectory, longest_outage_hours }
-import ./thermal { Celsius, Constants, Hour, Load, Positive }
+import ./simulator { Ambient, Outage, Simulator, longest_outage_hours }
+import ./thermal { Celsius, Constants, Hour, Load, Positive, StartCount, simulate_outage }
 
 // The length of an outage, in hours.
 pub type Window = Int where 2 <= it <= longest_outage_hours
@@ -17,24 +17,46 @@ pub data LoadRange { bottom: Load, top: Load } where bottom <= top
 pub spec data Question {
   designs: List<Constants>,
   profiles: List<Ambient>,
+  starts: StartCount,
   outage: Outage,
   limits: Limits,
 }
 
 pub spec fn question(simulator: Simulator, outage: Outage, limits: Limits) -> Question {
-  Question { designs: simulator.designs, profiles: simulator.profiles, outage, limits }
+  Question {
+    designs: simulator.designs,
+    profiles: simulator.profiles,
+    starts: simulator.starts,
+    outage,
+    limits,
+  }
 }
 
-// In a fresh simulation, the hot-spot is under its limit and the lost life fits the allowance, in
-// every hour of the window.
-pub spec fn Question.passes(self, window: Int, load: Int) -> Bool {
+// A fresh simulation of the outage from one start, which is counted from 0.
+spec fn Question.hours_from(self, start: Size, load: Load) -> [Hour] {
+  require @outage.design < @designs.size, @outage.profile < @profiles.size
+  require start < @starts <= @profiles[@outage.profile].size + 1
+
+  air = @profiles[@outage.profile]
+  hours = air.size - (@starts - 1)
+  simulate_outage(@designs[@outage.design], air[start..start + hours], @outage.prior_load, load)
+}
+
+// From this start, the hot-spot is under its limit and the lost life fits the allowance, in every
+// hour of the window.
+pub spec fn Question.passes_from(self, start: Int, window: Int, load: Int) -> Bool {
   if @outage.design >= @designs.size or @outage.profile >= @profiles.size { return false }
   if not 0 <= load <= Int.max_value() { return false }
+  if not 0 <= start < @starts <= @profiles[@outage.profile].size + 1 { return false }
 
-  hours = fresh_trajectory(@designs, @profiles, @outage, load)
+  hours = @hours_from(start, load)
   window <= hours.size and every hour in 0..window {
     hours[hour].hot_spot < @limits.hot_spot and hours[hour].life_lost <= @limits.allowance
   }
+}
+
+pub spec fn Question.passes(self, window: Int, load: Int) -> Bool {
+  every start in 0..@starts { @passes_from(start, window, load) }
 }
 
 // The answer passes, and one per mille more fails or is past the range. It's none only if the
@@ -77,7 +99,7 @@ proof fn less_load_passes(asked: Question, window: Int, low: Int, high: Int) {
   if asked.math_keeps_order(low, high) and asked.passes(window, high) {
     (constants, ambient) =
       (asked.designs[asked.outage.design], asked.profiles[asked.outage.profile])
-    light = fresh_trajectory(asked.designs, asked.profiles, asked.outage, low)
+    light = asked.hours_from(0, low)
     prove every hour in 0..window {
       light[hour].hot_spot < asked.limits.hot_spot
         and light[hour].life_lost <= asked.limits.allowance
@@ -170,7 +192,7 @@ pub fn highest_load(
   claim (result else range.bottom - 1) == asked.bisect(window, range.bottom - 1, range.top)
   claim identical(simulator.designs, old simulator.designs)
   claim identical(simulator.profiles, old simulator.profiles)
-  claim simulator.budget == old simulator.budget
+  claim simulator.starts == old simulator.starts and simulator.budget == old simulator.budget
 
   // The loads up to `passing` pass, and those above `ceiling` fail.
   var passing = range.bottom - 1, ceiling: Int = range.top
@@ -216,7 +238,7 @@ pub fn highest_loads(
 
   claim identical(simulator.designs, old simulator.designs)
   claim identical(simulator.profiles, old simulator.profiles)
-  claim simulator.budget == old simulator.budget
+  claim simulator.starts == old simulator.starts and simulator.budget == old simulator.budget
 
   var loads = List<Load?>()
   for done, window in windows {

@@ -1,11 +1,11 @@
 // Simulates outages, and remembers their trajectories within a memory budget.
 import lru
-import ./thermal { Celsius, Constants, Load, Trajectory, simulate_outage }
+import ./thermal { Celsius, Constants, Load, StartCount, Trajectory, simulate_worst }
 
 pub const longest_outage_hours = 24
 
-// The air's temperature in each hour of an outage.
-pub type Ambient = List<Celsius> where it.size <= longest_outage_hours
+// The air's temperature in each hour, from the first start to the end of the last start's outage.
+pub type Ambient = List<Celsius>
 
 // What a remembered trajectory is charged. Its hours take up to 384 bytes, and its place in the
 // cache's tables about 160, or three times that at the moment when those tables double.
@@ -21,21 +21,27 @@ pub data Outage { design: Size, profile: Size, prior_load: Load }
 
 data Run { outage: Outage, load: Load }
 
+// A trajectory holds the worst of all the starts. So several starts take no more of the budget than
+// one does, where a trajectory for each would push the others' out before they were used again.
 pub type Simulator {
   pub readonly designs: List<Constants>,
   pub readonly profiles: List<Ambient>,
+  pub readonly starts: StartCount,
   pub readonly budget: Size,  // in bytes
   pub readonly simulated: Int = 0,
   pub readonly reused: Int = 0,
   cache: lru.Lru<Run, Trajectory>,
 }
+  // No trajectory is longer than its charge allows for.
+  claim every air in @profiles { 0 <= air.size - (@starts - 1) <= longest_outage_hours }
+
   // Each remembered trajectory is the one that its own key would simulate.
   claim every entry in @cache.entries {
     entry.key.outage.design < @designs.size
       and entry.key.outage.profile < @profiles.size
       and identical(
         entry.value,
-        fresh_trajectory(@designs, @profiles, entry.key.outage, entry.key.load),
+        fresh_trajectory(@designs, @profiles, @starts, entry.key.outage, entry.key.load),
       )
   }
 
@@ -50,26 +56,31 @@ pub type Simulator {
 pub spec fn fresh_trajectory(
   designs: [Constants],
   profiles: [Ambient],
+  starts: StartCount,
   outage: Outage,
   load: Load,
 ) -> Trajectory {
   require outage.design < designs.size, outage.profile < profiles.size
+  require starts - 1 <= profiles[outage.profile].size
 
-  simulate_outage(designs[outage.design], profiles[outage.profile], outage.prior_load, load)
+  simulate_worst(designs[outage.design], profiles[outage.profile], starts, outage.prior_load, load)
 }
 
 pub fn Simulator.new(
   take designs: List<Constants>,
   take profiles: List<Ambient>,
   budget: Size,
+  starts: StartCount = 1,
 ) -> Simulator {
+  require profiles.all(air => 0 <= air.size - (starts - 1) <= longest_outage_hours)
+
   claim identical(result.designs, old designs) and identical(result.profiles, old profiles)
-  claim result.budget == budget
+  claim result.starts == starts and result.budget == budget
 
   room = max(budget - reserved_bytes, 0)
   cache: lru.Lru<Run, Trajectory> =
     lru.Lru.new(max_entries: room / trajectory_bytes, max_weight: room)
-  Simulator { designs, profiles, budget, cache }
+  Simulator { designs, profiles, starts, budget, cache }
 }
 
 pub fn Simulator.bytes_used(self) -> Int {
@@ -86,19 +97,20 @@ pub fn Simulator.summary(self) -> Text {
   "{@simulated} trajectories simulated, {@reused} reused, {@bytes_used()} of {@budget} bytes used"
 }
 
-// True if the outage's design and profile are known, and the profile lasts this many hours.
+// True if the outage's design and profile are known, and the profile lasts this many hours from
+// every start.
 pub fn Simulator.covers(self, outage: Outage, hours: Size) -> Bool {
   outage.design < @designs.size
     and outage.profile < @profiles.size
-    and hours <= @profiles[outage.profile].size
+    and hours <= @profiles[outage.profile].size - (@starts - 1)
 }
 
 pub fn Simulator.trajectory(edit self, outage: Outage, load: Load) -> Trajectory {
   require outage.design < @designs.size, outage.profile < @profiles.size
 
-  claim identical(result, fresh_trajectory(@designs, @profiles, outage, load))
+  claim identical(result, fresh_trajectory(@designs, @profiles, @starts, outage, load))
   claim identical(@designs, old @designs) and identical(@profiles, old @profiles)
-  claim @budget == old @budget
+  claim @starts == old @starts and @budget == old @budget
 
   run = Run { outage, load }
   if @cache.find_index(run) is some(index) {
@@ -107,8 +119,8 @@ pub fn Simulator.trajectory(edit self, outage: Outage, load: Load) -> Trajectory
   }
 
   @simulated += 1
-  hours =
-    simulate_outage(@designs[outage.design], @profiles[outage.profile], outage.prior_load, load)
+  (constants, air) = (@designs[outage.design], @profiles[outage.profile])
+  hours = simulate_worst(constants, air, @starts, outage.prior_load, load)
 
   // A budget that's too small for one trajectory keeps none.
   _ = @cache.put(run, hours, weight: trajectory_bytes)

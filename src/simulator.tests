@@ -2,6 +2,7 @@ import sim
 import tasks
 import ./options { default_budget }
 import ./samples { pole, steady_air }
+import ./thermal { simulate_outage }
 
 const designs: List<Constants> = [pole, Constants { ..pole, top_oil_rise: 45.0 }]
 const profiles: List<Ambient> = [steady_air(30.0, 24), steady_air(-5.0, 24)]
@@ -19,6 +20,24 @@ test "a remembered trajectory equals a fresh one" (requests: List<Request>, budg
     asked = Outage { design: request.design, profile: request.profile, prior_load }
     expect simulator.trajectory(asked, load)
       == simulate_outage(designs[asked.design], profiles[asked.profile], prior_load, load)
+    expect simulator.bytes_used() <= budget
+  }
+}
+
+test "with several starts, a remembered trajectory equals a fresh one" (
+  requests: List<Request>,
+  budget: SmallBudget,
+) {
+  airs: List<Ambient> = [
+    List.filled_by(30, hour => F64(hour)),
+    List.filled_by(9, hour => F64(-hour)),
+  ]
+  var simulator = Simulator.new(designs, airs, budget, starts: 7)
+  for request in requests {
+    (prior_load, load) = (request.prior_load * 800, request.load * 800)
+    asked = Outage { design: request.design, profile: request.profile, prior_load }
+    expect simulator.trajectory(asked, load)
+      == simulate_worst(designs[asked.design], airs[asked.profile], 7, prior_load, load)
     expect simulator.bytes_used() <= budget
   }
 }

@@ -45,6 +45,7 @@ spec fn Study.question(
   Question {
     designs,
     profiles,
+    starts: 1,
     outage: Outage { design: transformer.design, profile, prior_load: transformer.prior_load },
     limits: Limits { hot_spot: transformer.hot_spot_limit, allowance: @allowance },
   }
@@ -68,7 +69,7 @@ fn Study.rate(self, transformer: Transformer, edit simulator: Simulator) -> List
   claim @is_rating(old simulator.designs, old simulator.profiles, transformer, result)
   claim identical(simulator.designs, old simulator.designs)
   claim identical(simulator.profiles, old simulator.profiles)
-  claim simulator.budget == old simulator.budget
+  claim simulator.starts == old simulator.starts and simulator.budget == old simulator.budget
 
   limits = Limits { hot_spot: transformer.hot_spot_limit, allowance: @allowance }
   var loads = List<List<Load?>>()
@@ -125,7 +126,7 @@ pub fn Study.table_for(self, transformer: Transformer, edit simulator: Simulator
 
   claim identical(simulator.designs, old simulator.designs)
   claim identical(simulator.profiles, old simulator.profiles)
-  claim simulator.budget == old simulator.budget
+  claim simulator.starts == old simulator.starts and simulator.budget == old simulator.budget
 
   rows = @cells(@rate(transformer, edit simulator))
   alignments = [unicode.Align.left] + @windows.map(_ => unicode.Align.right)

@@ -41,6 +41,9 @@ fn Rises.total(self) -> F64 { @top_oil + @hot_spot }
 pub data Hour { hot_spot: F64, life_lost: F64 }
 pub type Trajectory = List<Hour>
 
+// How many hours in a row an outage may begin at.
+pub type StartCount = Size where it >= 1
+
 // The state that a transformer settles at under a constant load.
 fn Constants.steady_rises(self, load: Load) -> Rises {
   per_unit = F64(load) / F64(nameplate)
@@ -99,4 +102,36 @@ pub fn simulate_outage(
   }
 
   hours
+}
+
+// A NaN is under no limit, so it counts as the higher.
+fn higher(one: F64, other: F64) -> F64 {
+  if one.is_nan() or other <= one { one } else { other }
+}
+
+// Simulates outages of one length that begin in each of `ambient`'s first `starts` hours, so that
+// the last of them ends where `ambient` does. Each hour of the result has the highest hot-spot and
+// the most lost life of any of them, so it's within a limit just when they all are.
+pub fn simulate_worst(
+  constants: Constants,
+  ambient: [Celsius],
+  starts: StartCount,
+  prior_load: Load,
+  load: Load,
+) -> Trajectory {
+  require starts - 1 <= ambient.size
+
+  hours = ambient.size - (starts - 1)
+  var worst = simulate_outage(constants, ambient[..hours], prior_load, load)
+  for start in 1..starts {
+    later = simulate_outage(constants, ambient[start..start + hours], prior_load, load)
+    for hour, edit so_far in worst {
+      so_far = Hour {
+        hot_spot: higher(so_far.hot_spot, later[hour].hot_spot),
+        life_lost: higher(so_far.life_lost, later[hour].life_lost),
+      }
+    }
+  }
+
+  worst
 }
