@@ -9,7 +9,7 @@ import ./options { Options }
 import ./profiles
 import ./rating { LoadRange }
 import ./simulator { Simulator }
-import ./starts
+import ./starts { Choice, air_for }
 import ./tables { Study }
 
 // The ways that a run can fail. Each one holds the message for the user.
@@ -104,8 +104,8 @@ fn run(options: Options) {
     fail Failure.bad_input("{options.profiles.text()}: {e}")
   }
 
-  choice = options.start else starts.Choice { hour: 1 }
-  start = choice.hour_in(weather[0].ambient.size, options.windows.longest()) catch e {
+  choice = options.start else Choice.span(1, 1)
+  start_hours = choice.starts_in(weather[0].ambient.size, options.windows.longest()) catch e {
     fail Failure.bad_input("--start: {e}")
   }
 
@@ -114,12 +114,12 @@ fn run(options: Options) {
     windows: options.windows.hours,
     allowance: options.allowance,
     range: LoadRange { bottom: options.min_load, top: options.max_load },
-    start,
+    starts: start_hours,
     is_start_chosen: options.start is not none,
   }
 
-  air = weather.map(profile => starts.air_from(start, profile.ambient, options.windows.longest()))
-  var simulator = Simulator.new(units.designs, air, options.memory.bytes)
+  air = weather.map(profile => air_for(start_hours, profile.ambient, options.windows.longest()))
+  var simulator = Simulator.new(units.designs, air, options.memory.bytes, start_hours.size)
   print_tables(study, units.transformers, edit simulator)
   if units.prior_load_warning() is some(warning) {
     Log.line("loadtables: warning: {system.unquoted_line(warning)}")

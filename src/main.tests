@@ -340,13 +340,27 @@ fn rate_in(rows: Str, names: Str, profiles: [List<Int>], options: Str) -> Comman
 }
 
 test "an outage begins at the chosen hour, and a day repeats" with scenarios {
-  expect rate_in(t101, "heat wave", [hot_day], "--start 23 --windows 2,4,24") == CommandResult {
+  expect rate_in(t101, "heat wave", [hot_day], "--start {each("23", "23-23")} --windows 2,4,24")
+    == CommandResult {
+      stdout: """
+        {title}, starting at hour 23
+
+        {t101_heading}
+        profile     2 h   4 h  24 h
+        heat wave  1720  1527  1147
+
+        """,
+    }
+}
+
+test "a cell is the highest load that passes from every start" with scenarios {
+  expect rate_in(t101, "heat wave", [hot_day], "--start any") == CommandResult {
     stdout: """
-      {title}, starting at hour 23
+      {title}, starting at any hour from 1 to 24
 
       {t101_heading}
-      profile     2 h   4 h  24 h
-      heat wave  1720  1527  1147
+      profile     2 h   4 h   8 h  12 h  24 h
+      heat wave  1612  1415  1267  1207  1146
 
       """,
   }
@@ -368,10 +382,11 @@ test "a start that isn't in the file is refused" with scenarios {
 
 test "the longest window has to fit in profiles that aren't whole days" with scenarios {
   expect rate_in(t101, "forecast", [forecast], "--start 7 --windows 2,24").exit_code == 0
-  expect rate_in(t101, "forecast", [forecast], "--start 8 --windows 2,24") == refusal(
-    "--start: the 24 h window doesn't fit from hour 8, since the profiles last 30 h, "
-      + "and only whole days repeat"
-  )
+  expect rate_in(t101, "forecast", [forecast], "--start {each("8", "5-8")} --windows 2,24")
+    == refusal(
+      "--start: the 24 h window doesn't fit from hour 8, since the profiles last 30 h, "
+        + "and only whole days repeat"
+    )
 }
 
 test "profiles shorter than the longest window are refused as such, with any start" with scenarios {
@@ -379,11 +394,14 @@ test "profiles shorter than the longest window are refused as such, with any sta
     == refusal("air: the profiles last 4 h, which is less than the 8 h window")
 }
 
+const bad_spans: List<Str> = ["-", "3-", "0-3", "3-0", "1--2", "1-2-3", "1..3", "1-any", "Any"]
+
 test "a start in any other form is refused" with scenarios {
   with_tool(() => {
-    for start in ["", "0", "-3", "+3", "1.0", "1,2", "3pm", "99999999999999999999"] {
-      expect run_command("fleet air --windows 2 --start={start}")
-        == refusal("--start must be an hour from 1, such as 15 (see --help)")
+    for start in ["", "0", "-3", "+3", "1.0", "1,2", "3pm", "99999999999999999999"] + bad_spans {
+      expect run_command("fleet air --windows 2 --start={start}") == refusal(
+        "--start must be an hour from 1, a span of hours or any, such as 15 or 22-3 (see --help)"
+      )
     }
   })
 }

@@ -14,7 +14,7 @@ pub data Options {
   transformers: cli.File,  // a CSV file with a row for each transformer
   profiles: cli.File,  // a CSV file with a column for each profile
   windows: Windows = Windows { hours: [2, 4, 8, 12, 24] },  // outage lengths, from 2 to 24 hours
-  start: starts.Choice?,  // the hour at which the outage begins (1 by default)
+  start: starts.Choice?,  // when the outage may begin: 15, 22-3 or any (1 by default)
   allowance: Positive = 180.0,  // insulation life that one outage may cost
   min_load: Load = 0,  // the bottom of the searched range
   max_load: Load = 3000,  // the top of the searched range
@@ -26,7 +26,7 @@ pub Options is cli.Cli {
   transformers as "TRANSFORMERS",
   profiles as "PROFILES",
   windows as "--windows HOURS,...",
-  start as "--start HOUR",
+  start as "--start HOURS",
   allowance as "--allowance HOURS",
   min_load as "--min-load PER_MILLE",
   max_load as "--max-load PER_MILLE",

@@ -4,7 +4,7 @@ import unicode
 import ./fleet { Transformer }
 import ./rating { Limits, LoadRange, Question, Window, highest_loads }
 import ./simulator { Ambient, Outage, Simulator }
-import ./starts { FileHour }
+import ./starts { Starts }
 import ./thermal { Constants, Load, Positive }
 
 // What all the tables of a run have in common.
@@ -13,12 +13,18 @@ pub data Study {
   windows: List<Window>,
   allowance: Positive,
   range: LoadRange,
-  start: FileHour = 1,
+  starts: Starts = [1],
   is_start_chosen: Bool = false,  // The title only names a start that the planner chose.
 }
 
 fn Study.start_phrase(self) -> Text {
-  if @is_start_chosen { ", starting at hour {@start}" } else { "" }
+  if not @is_start_chosen { return "" }
+  (first, last) = (@starts[0], @starts[@starts.size - 1])
+  if @starts.size == 1 {
+    ", starting at hour {first}"
+  } else {
+    ", starting at any hour from {first} to {last}"
+  }
 }
 
 pub fn Study.title(self) -> Text {
@@ -45,7 +51,7 @@ spec fn Study.question(
   Question {
     designs,
     profiles,
-    starts: 1,
+    starts: @starts.size,
     outage: Outage { design: transformer.design, profile, prior_load: transformer.prior_load },
     limits: Limits { hot_spot: transformer.hot_spot_limit, allowance: @allowance },
   }
