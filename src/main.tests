@@ -316,6 +316,10 @@ const hot_day: List<Int> = [
   29, 28, 27, 27, 27, 28, 29, 30, 32, 34, 36, 38, 39, 40, 41, 41, 41, 40, 39, 38, 36, 34, 32, 30,
 ]
 
+const icy_day: List<Int> = [
+  -8, -9, -9, -9, -9, -9, -8, -8, -7, -6, -5, -4, -4, -3, -3, -3, -3, -3, -4, -4, -5, -6, -7, -7,
+]
+
 const two_days: List<Int> = hot_day.map(celsius => celsius - 8) + hot_day
 const forecast: List<Int> = copy two_days[..30]
 
@@ -353,17 +357,108 @@ test "an outage begins at the chosen hour, and a day repeats" with scenarios {
     }
 }
 
-test "a cell is the highest load that passes from every start" with scenarios {
-  expect rate_in(t101, "heat wave", [hot_day], "--start any") == CommandResult {
+test "a cell is the highest load that passes from every start, over the start that sets it"
+    with scenarios {
+  expect rate_in(t101, "heat wave,ice storm", [hot_day, icy_day], "--start any") == CommandResult {
     stdout: """
       {title}, starting at any hour from 1 to 24
 
       {t101_heading}
-      profile     2 h   4 h   8 h  12 h  24 h
-      heat wave  1612  1415  1267  1207  1146
+      profile         2 h   4 h   8 h  12 h  24 h
+      heat wave      1612  1415  1267  1207  1146
+        worst start    15    14    11     9     1
+      ice storm      2036  1795  1616  1545  1468
+        worst start    14    13    10     8     1
 
       """,
   }
+}
+
+test "a span goes round the end, and a tie names the first start in its order" with scenarios {
+  vault = List.filled(24, 30)
+  expect rate_in(t101, "heat wave,vault", [hot_day, vault], "--start 22-3 --windows 2,8")
+    == CommandResult {
+      stdout: """
+        {title}, starting at any hour from 22 to 3
+
+        {t101_heading}
+        profile         2 h   8 h
+        heat wave      1700  1349
+          worst start    22     3
+        vault          1725  1356
+          worst start    22    22
+
+        """,
+    }
+}
+
+test "a start is named under none, and not under the top of the range" with scenarios {
+  rows = "A,{pole_cells},180,100\nB,{pole_cells},140,1250"
+  options = "--start any --windows 2,12 --min-load 1000 --max-load 1650"
+  expect rate_in(rows, "heat wave,ice storm", [hot_day, icy_day], options) == CommandResult {
+    stdout: """
+      {title.replace("0 to 3000", "1000 to 1650")}, starting at any hour from 1 to 24
+
+      A: class pole-25, hot-spot limit 180 °C, prior load 100
+      profile         2 h  12 h
+      heat wave      1650  1223
+        worst start     -     8
+      ice storm      1650  1556
+        worst start     -     7
+
+      B: class pole-25, hot-spot limit 140 °C, prior load 1250
+      profile         2 h  12 h
+      heat wave      none  none
+        worst start     9     9
+      ice storm      1607  1498
+        worst start    13     3
+
+      """,
+    stderr: warning(1, 2, "A"),
+  }
+}
+
+test "two days repeat, and no budget changes a load or a named start" with scenarios {
+  rows = "{t101}\nT-102,{pole_cells},160,700"
+  options = "--start any --windows 2,24 --memory {each("0", "9K", "12K", "64M")}"
+  expect rate_in(rows, "two days", [two_days], options) == CommandResult {
+    stdout: """
+      {title}, starting at any hour from 1 to 48
+
+      {t101_heading}
+      profile         2 h  24 h
+      two days       1612  1146
+        worst start    39    24
+
+      T-102: class pole-25, hot-spot limit 160 °C, prior load 700
+      profile         2 h  24 h
+      two days       1561  1146
+        worst start    38    24
+
+      """,
+  }
+}
+
+test "the last start's longest window may end with profiles that don't repeat" with scenarios {
+  expect rate_in(t101, "forecast", [forecast], "--start 5-7 --windows 2,24") == CommandResult {
+    stdout: """
+      {title}, starting at any hour from 5 to 7
+
+      {t101_heading}
+      profile         2 h  24 h
+      forecast       1805  1205
+        worst start     7     7
+
+      """,
+  }
+}
+
+test "several starts take no more of the budget than one" with scenarios {
+  with_tool(() => {
+    command = "fleet air --windows 2,3 --min-load 900 --max-load 900 --stats --start"
+    expect run_command("{command} {each("2", "1-2")}").stderr
+      == "6 trajectories simulated, 10 reused, 14336 of 67108864 bytes used\n"
+  })
 }
 
 test "--start 1 changes only the title" with scenarios {

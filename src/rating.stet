@@ -249,3 +249,29 @@ pub fn highest_loads(
 
   loads
 }
+
+// The first start, counted from 0, that sets `answer`, which is the window's highest load. Returns
+// none if that's the top of the range, since no start limits it.
+pub fn worst_start(
+  simulator: Simulator,
+  outage: Outage,
+  limits: Limits,
+  window: Window,
+  range: LoadRange,
+  answer: Load?,
+) -> Size? {
+  require simulator.covers(outage, window)
+
+  if answer == range.top { return none }
+  too_much = if answer is some(load) { load + 1 } else { range.bottom }
+
+  // The search found that some start fails, so the last needs no trying.
+  last = simulator.starts - 1
+  for start in 0..last {
+    if not limits.are_kept(simulator.simulate_from(start, outage, too_much, window)) {
+      return start
+    }
+  }
+
+  last
+}

@@ -1,6 +1,8 @@
 // Simulates outages, and remembers their trajectories within a memory budget.
 import lru
-import ./thermal { Celsius, Constants, Load, StartCount, Trajectory, simulate_worst }
+import ./thermal {
+  Celsius, Constants, Load, StartCount, Trajectory, simulate_outage, simulate_worst,
+}
 
 pub const longest_outage_hours = 24
 
@@ -125,4 +127,19 @@ pub fn Simulator.trajectory(edit self, outage: Outage, load: Load) -> Trajectory
   // A budget that's too small for one trajectory keeps none.
   _ = @cache.put(run, hours, weight: trajectory_bytes)
   hours
+}
+
+// The first `hours` of the outage from just one start, which is counted from 0. It isn't
+// remembered.
+pub fn Simulator.simulate_from(
+  self,
+  start: Size,
+  outage: Outage,
+  load: Load,
+  hours: Size,
+) -> Trajectory {
+  require start < @starts, @covers(outage, hours)
+
+  air = @profiles[outage.profile][start..start + hours]
+  simulate_outage(@designs[outage.design], air, outage.prior_load, load)
 }

@@ -2,7 +2,6 @@ import sim
 import tasks
 import ./options { default_budget }
 import ./samples { pole, steady_air }
-import ./thermal { simulate_outage }
 
 const designs: List<Constants> = [pole, Constants { ..pole, top_oil_rise: 45.0 }]
 const profiles: List<Ambient> = [steady_air(30.0, 24), steady_air(-5.0, 24)]

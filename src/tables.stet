@@ -2,9 +2,9 @@
 import printf
 import unicode
 import ./fleet { Transformer }
-import ./rating { Limits, LoadRange, Question, Window, highest_loads }
+import ./rating { Limits, LoadRange, Question, Window, highest_loads, worst_start }
 import ./simulator { Ambient, Outage, Simulator }
-import ./starts { Starts }
+import ./starts { FileHour, Starts }
 import ./thermal { Constants, Load, Positive }
 
 // What all the tables of a run have in common.
@@ -71,22 +71,51 @@ pub spec fn Study.is_rating(
   }
 }
 
+fn Study.limits_for(self, transformer: Transformer) -> Limits {
+  Limits { hot_spot: transformer.hot_spot_limit, allowance: @allowance }
+}
+
+fn outage_of(transformer: Transformer, profile: Size) -> Outage {
+  Outage { design: transformer.design, profile, prior_load: transformer.prior_load }
+}
+
 fn Study.rate(self, transformer: Transformer, edit simulator: Simulator) -> List<List<Load?>> {
   claim @is_rating(old simulator.designs, old simulator.profiles, transformer, result)
   claim identical(simulator.designs, old simulator.designs)
   claim identical(simulator.profiles, old simulator.profiles)
   claim simulator.starts == old simulator.starts and simulator.budget == old simulator.budget
 
-  limits = Limits { hot_spot: transformer.hot_spot_limit, allowance: @allowance }
+  limits = @limits_for(transformer)
   var loads = List<List<Load?>>()
   for profile in 0..@profile_names.size {
     invariant loads.size == profile
 
-    outage = Outage { design: transformer.design, profile, prior_load: transformer.prior_load }
+    outage = outage_of(transformer, profile)
     loads.push(highest_loads(edit simulator, outage, limits, @windows, @range))
   }
 
   loads
+}
+
+// The hour that sets each of the loads. With only one start, there are no rows.
+fn Study.worst_starts(
+  self,
+  transformer: Transformer,
+  loads: [List<Load?>],
+  simulator: Simulator,
+) -> List<List<FileHour?>> {
+  if @starts.size == 1 { return [] }
+
+  limits = @limits_for(transformer)
+  List.filled_by(loads.size, profile => List.filled_by(@windows.size, column => {
+    (outage, load) = (outage_of(transformer, profile), loads[profile][column])
+    worst_start(simulator, outage, limits, @windows[column], @range, load)
+      .map(start => @starts[start])
+  }))
+}
+
+fn start_cell(start: FileHour?) -> Text {
+  if start is some(hour) { "{hour}" } else { "-" }
 }
 
 fn load_cell(load: Load?) -> Text {
@@ -112,16 +141,23 @@ spec fn Study.are_cells_of(self, loads: [List<Load?>], rows: [List<Text>]) -> Bo
     }
 }
 
-fn Study.cells(self, loads: [List<Load?>]) -> List<List<Text>> {
+fn Study.cells(self, loads: [List<Load?>], worst: [List<FileHour?>]) -> List<List<Text>> {
   require loads.size == @profile_names.size
   claim @are_cells_of(loads, result)
 
   var rows: List<List<Text>> = [["profile"] + @windows.map(window => "{window} h")]
-  for profile, name in @profile_names { rows.push([name] + loads[profile].map(load_cell)) }
+  for profile, name in @profile_names {
+    rows.push([name] + loads[profile].map(load_cell))
+    if @starts.size > 1 {
+      rows.push(["  worst start"] + worst[profile].map(start_cell))
+    }
+  }
+
   rows
 }
 
-// The table has a row for each profile and a column for each window.
+// The table has a column for each window and a row for each profile. With several starts, each of
+// those has a row of worst starts under it.
 pub fn Study.table_for(self, transformer: Transformer, edit simulator: Simulator) -> Text {
   claim any Study.rate returned loads {
     @is_rating(old simulator.designs, old simulator.profiles, transformer, loads)
@@ -134,7 +170,8 @@ pub fn Study.table_for(self, transformer: Transformer, edit simulator: Simulator
   claim identical(simulator.profiles, old simulator.profiles)
   claim simulator.starts == old simulator.starts and simulator.budget == old simulator.budget
 
-  rows = @cells(@rate(transformer, edit simulator))
+  rated = @rate(transformer, edit simulator)
+  rows = @cells(rated, @worst_starts(transformer, rated, simulator))
   alignments = [unicode.Align.left] + @windows.map(_ => unicode.Align.right)
   "{heading(transformer)}\n{unicode.format_table(rows, alignments)}"
 }
