@@ -66,6 +66,56 @@ fn aging_rate(hot_spot: F64) -> F64 {
   (aging_constant / normal_aging_kelvins - aging_constant / kelvins).exp()
 }
 
+// How the state moves when a transformer that had settled at `prior_load` carries `load`. None of
+// it depends on the air, so it's worked out once for all the starts.
+type Heating {
+  constants: Constants,
+  prior_load: Load,
+  load: Load,
+  first: Rises,
+  decay: Rises,
+  gain: Rises,
+}
+  claim identical(@first, @constants.steady_rises(@prior_load))
+  claim identical(@decay, @constants.hourly_decay())
+  claim identical(@gain, @constants.steady_rises(@load) * (1.0 - @decay))
+
+fn Heating.new(constants: Constants, prior_load: Load, load: Load) -> Heating {
+  decay = constants.hourly_decay()
+  gain = constants.steady_rises(load) * (1.0 - decay)
+  Heating { constants, prior_load, load, first: constants.steady_rises(prior_load), decay, gain }
+}
+
+// An outage of one hour for each ambient temperature.
+fn Heating.trajectory(self, ambient: [Celsius]) -> Trajectory {
+  claim result.size == ambient.size
+  claim every i, hour in result {
+    identical(hour.hot_spot, ambient[i] + peak_rise(@constants, @prior_load, @load, i))
+      and identical(hour.life_lost, life_lost_after(@constants, ambient, @prior_load, @load, i + 1))
+  }
+
+  var rises = @first, life_lost = 0.0
+  var hours = List<Hour>()
+  hours.reserve(ambient.size)
+  for done, air in ambient {
+    invariant hours.size == done
+    invariant identical(rises, rises_after(@constants, @prior_load, @load, done))
+    invariant identical(life_lost, life_lost_after(@constants, ambient, @prior_load, @load, done))
+
+    next = rises * @decay + @gain
+
+    // Both rises move the same way from a steady state, so an hour is hottest at one of its ends.
+    // If the step overflowed, this keeps its NaN, which is under no limit.
+    peak = if next.total() <= rises.total() { rises } else { next }
+    hot_spot = air + peak.total()
+    life_lost += aging_rate(hot_spot)
+    hours.push(Hour { hot_spot, life_lost })
+    rises = next
+  }
+
+  hours
+}
+
 // Simulates an outage of one hour for each ambient temperature, in which a transformer that had
 // settled at `prior_load` carries `load`.
 pub fn simulate_outage(
@@ -80,28 +130,7 @@ pub fn simulate_outage(
       and identical(hour.life_lost, life_lost_after(constants, ambient, prior_load, load, i + 1))
   }
 
-  decay = constants.hourly_decay()
-  gain = constants.steady_rises(load) * (1.0 - decay)
-  var rises = constants.steady_rises(prior_load), life_lost = 0.0
-  var hours = List<Hour>()
-  hours.reserve(ambient.size)
-  for done, air in ambient {
-    invariant hours.size == done
-    invariant identical(rises, rises_after(constants, prior_load, load, done))
-    invariant identical(life_lost, life_lost_after(constants, ambient, prior_load, load, done))
-
-    next = rises * decay + gain
-
-    // Both rises move the same way from a steady state, so an hour is hottest at one of its ends.
-    // If the step overflowed, this keeps its NaN, which is under no limit.
-    peak = if next.total() <= rises.total() { rises } else { next }
-    hot_spot = air + peak.total()
-    life_lost += aging_rate(hot_spot)
-    hours.push(Hour { hot_spot, life_lost })
-    rises = next
-  }
-
-  hours
+  Heating.new(constants, prior_load, load).trajectory(ambient)
 }
 
 // A NaN is under no limit, so it counts as the higher.
@@ -122,9 +151,10 @@ pub fn simulate_worst(
   require starts - 1 <= ambient.size
 
   hours = ambient.size - (starts - 1)
-  var worst = simulate_outage(constants, ambient[..hours], prior_load, load)
+  heating = Heating.new(constants, prior_load, load)
+  var worst = heating.trajectory(ambient[..hours])
   for start in 1..starts {
-    later = simulate_outage(constants, ambient[start..start + hours], prior_load, load)
+    later = heating.trajectory(ambient[start..start + hours])
     for hour, edit so_far in worst {
       so_far = Hour {
         hot_spot: higher(so_far.hot_spot, later[hour].hot_spot),
