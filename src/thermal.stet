@@ -67,7 +67,8 @@ fn aging_rate(hot_spot: F64) -> F64 {
 }
 
 // How the state moves when a transformer that had settled at `prior_load` carries `load`. None of
-// it depends on the air, so it's worked out once for all the starts.
+// it depends on the air, so it's worked out once for all the starts. Its methods are inline so that
+// a run with one start doesn't pay for that.
 type Heating {
   constants: Constants,
   prior_load: Load,
@@ -80,14 +81,14 @@ type Heating {
   claim identical(@decay, @constants.hourly_decay())
   claim identical(@gain, @constants.steady_rises(@load) * (1.0 - @decay))
 
-fn Heating.new(constants: Constants, prior_load: Load, load: Load) -> Heating {
+inline fn Heating.new(constants: Constants, prior_load: Load, load: Load) -> Heating {
   decay = constants.hourly_decay()
   gain = constants.steady_rises(load) * (1.0 - decay)
   Heating { constants, prior_load, load, first: constants.steady_rises(prior_load), decay, gain }
 }
 
 // An outage of one hour for each ambient temperature.
-fn Heating.trajectory(self, ambient: [Celsius]) -> Trajectory {
+inline fn Heating.trajectory(self, ambient: [Celsius]) -> Trajectory {
   claim result.size == ambient.size
   claim every i, hour in result {
     identical(hour.hot_spot, ambient[i] + peak_rise(@constants, @prior_load, @load, i))
