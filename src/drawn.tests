@@ -5,6 +5,7 @@ import ./samples { warning }
 
 data Transformer { id: Text, class: Text, unit: Unit }
 data Profile { name: Text, air: List<F64> }
+data Span { option: Text, first: Int, last: Int }
 
 pub type Run {
   transformers: List<Transformer>,
@@ -15,6 +16,7 @@ pub type Run {
   bottom: Int,
   top: Int,
   memory: Text,
+  span: Span? = none,
 }
 
 // It's often on either side of an end of the range that's warned of.
@@ -63,6 +65,70 @@ pub fn draw_run(edit rng: Rng) -> Run {
   }
 }
 
+// Most spans are short, since the model tries every load from every start.
+fn draw_span(edit rng: Rng, hours: Int) -> Span {
+  first = 1 + rng.below([3, hours + 1][rng.below(2)])
+  last = (first + rng.below(5)) % hours + 1
+  match rng.below(12) {
+    0 => Span { option: "any", first: 1, last: hours }
+    1 => Span { option: "{first}", first, last: first }
+    2 => Span { option: "{first}-{first}", first, last: first }
+    3 => Span { option: "{hours}-2", first: hours, last: 2 }
+    else => Span { option: "{first}-{last}", first, last }
+  }
+}
+
+// Half of the profiles have only two temperatures, so that starts often tie.
+pub fn draw_run_with_start(edit rng: Rng) -> Run {
+  var run = draw_run(edit rng)
+  run.transformers.truncate(2)
+  run.profiles.truncate(2)
+  hours = [24, 48, run.longest() + rng.below(12)][rng.below(3)]
+  for edit profile in run.profiles {
+    air = draw_air(edit rng, hours)
+    profile.air = if rng.below(2) == 0 { air } else { air.map(_ => air[rng.below(2)]) }
+  }
+
+  run.span = draw_span(edit rng, hours)
+  run
+}
+
+fn Run.longest(self) -> Int { @windows.max() else panic("there's a window") }
+
+fn Run.hours(self) -> Int { @profiles[0].air.size }
+
+fn Run.hour_after(self, hour: Int) -> Int {
+  if hour == @hours() { 1 } else { hour + 1 }
+}
+
+fn Run.starts(self) -> List<Int> {
+  span = @span else return [1]
+  var starts: List<Int> = [span.first], hour = span.first
+  while hour != span.last {
+    hour = @hour_after(hour)
+    starts.push(hour)
+  }
+
+  starts
+}
+
+pub fn Run.is_refused(self) -> Bool {
+  span = @span else return false
+  if span.first > @hours() or span.last > @hours() { return true }
+  @hours() % 24 != 0 and @starts().any(start => start + @longest() - 1 > @hours())
+}
+
+// The load that one start gives alone, or -1 for none.
+fn Run.rating_from(self, start: Int, unit: Unit, profile: Profile, window: Int) -> Int {
+  var air = List<F64>(), hour = start
+  for _ in 0..window {
+    air.push(profile.air[hour - 1])
+    hour = @hour_after(hour)
+  }
+
+  unit.rating(air, @allowance, @bottom, @top, slack: 0.0) else -1
+}
+
 fn Transformer.cells(self) -> Map<Text, Text> {
   Map.of_pairs([
     ("id", @id),
@@ -101,6 +167,7 @@ pub fn Run.air_file(self) -> Text {
 pub fn Run.options(self) -> Text {
   "--windows {@windows.map(window => "{window}").join(",")} --allowance {@allowance} "
     + "--min-load {@bottom} --max-load {@top} --memory {@memory}"
+    + (@span.map(span => " --start {span.option}") else "")
 }
 
 // All that goes to standard error.
@@ -115,12 +182,19 @@ pub fn Run.expected_warning(self) -> Text {
   if ids.is_empty() { "" } else { warning(ids.size, @transformers.size, ids[0]) }
 }
 
+fn Run.title_ending(self) -> Text {
+  span = @span else return ""
+  if span.first == span.last { return ", starting at hour {span.first}" }
+  ", starting at any hour from {span.first} to {span.last}"
+}
+
 // The lines of the output, with one space between cells.
 pub fn Run.expected_lines(self) -> List<Text> {
   windows = Set.of(@windows).keys().sorted()
+  starts = @starts()
   var lines: List<Text> = [
     "Highest load in per mille of nameplate, searched from {@bottom} to {@top}, "
-      + "losing at most {@allowance} h of life",
+      + "losing at most {@allowance} h of life{@title_ending()}",
   ]
   for transformer in @transformers {
     unit = transformer.unit
@@ -131,13 +205,16 @@ pub fn Run.expected_lines(self) -> List<Text> {
     )
     lines.push("profile {windows.map(window => "{window} h").join(" ")}")
     for profile in @profiles {
-      var line = copy profile.name
+      var line = copy profile.name, worst = "worst start"
       for window in windows {
-        rating = unit.rating(profile.air[..window], @allowance, @bottom, @top, slack: 0.0)
-        line.add(if rating is some(load) { " {load}" } else { " none" })
+        ratings = starts.map(start => @rating_from(start, unit, profile, window))
+        first = ratings.find_min_by(load => load) else panic("there's a start")
+        line.add(if ratings[first] >= 0 { " {ratings[first]}" } else { " none" })
+        worst.add(if ratings[first] == @top { " -" } else { " {starts[first]}" })
       }
 
       lines.push(line)
+      if starts.size > 1 { lines.push(worst) }
     }
   }
 

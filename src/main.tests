@@ -1,7 +1,7 @@
 // These tests run the real main on a simulated machine.
 import random
 import server/scenarios { CommandResult, run_command, start_command }
-import ./drawn { draw_run }
+import ./drawn { draw_run, draw_run_with_start }
 import ./samples { fleet_header, warning }
 
 const fleet_file = """
@@ -70,6 +70,25 @@ test "the whole output agrees with the model, on drawn files and options" (seed:
     expect result.exit_code == 0 and result.stderr == drawn.expected_warning()
     expect result.stdout.lines().map(line => line.words().list().join(" "))
       == drawn.expected_lines()
+  })
+}
+
+test "the whole output agrees with the model, from drawn starts" (seed: u64) with scenarios {
+  set_time_limit(120s)
+  var rng = random.new(seed)
+  drawn = draw_run_with_start(edit rng)
+  with_tool(() => {
+    scenarios.write_file("fleet", drawn.fleet_file())
+    scenarios.write_file("air", drawn.air_file())
+    result = run_command("fleet air {drawn.options()}")
+    if drawn.is_refused() {
+      expect result.exit_code == 2 and result.stdout.is_empty()
+      expect result.stderr.starts_with("loadtables: --start: ") and result.stderr.count("\n") == 1
+    } else {
+      expect result.exit_code == 0 and result.stderr == drawn.expected_warning()
+      expect result.stdout.lines().map(line => line.words().list().join(" "))
+        == drawn.expected_lines()
+    }
   })
 }
 

@@ -4,7 +4,7 @@ import runtime
 import tasks
 import /src/options { default_budget }
 import /src/simulator { Outage, Simulator, longest_outage_hours, reserved_bytes, trajectory_bytes }
-import /src/thermal { Celsius, Constants }
+import /src/thermal { Celsius, Constants, StartCount }
 
 const pole = Constants {
   top_oil_rise: 55.0,
@@ -17,11 +17,11 @@ const pole = Constants {
 }
 
 // The most memory that's in use between calls, as a Simulator fills its cache and then replaces it.
-fn peak_memory(budget: Size, hours: Size) -> Int {
+fn peak_memory(budget: Size, hours: Size, starts: StartCount = 1) -> Int {
   limit = 1 << 30
   tasks.isolated(limits: tasks.Limits { memory: limit }, () => {
-    air: List<Celsius> = List.filled(hours, 30.0)
-    var simulator = Simulator.new([pole], [air], budget), peak = 0
+    air: List<Celsius> = List.filled(starts - 1 + hours, 30.0)
+    var simulator = Simulator.new([pole], [air], budget, starts), peak = 0
     for load in 0..3 * budget / trajectory_bytes + 3 {
       _ = simulator.trajectory(Outage { design: 0, profile: 0, prior_load: 1000 }, load)
       peak = max(peak, limit - (runtime.read(:memory_left) else panic("a limit is set")))
@@ -31,10 +31,10 @@ fn peak_memory(budget: Size, hours: Size) -> Int {
   })
 }
 
-fn fits(budget: Size, hours: Size) -> Bool {
-  added = peak_memory(budget, hours) - peak_memory(0, hours)
+fn fits(budget: Size, hours: Size, starts: StartCount = 1) -> Bool {
+  added = peak_memory(budget, hours, starts) - peak_memory(0, hours, starts)
   if added > budget {
-    Log.line("a budget of {budget} took {added} bytes, for {hours} h outages")
+    Log.line("a budget of {budget} took {added} bytes, for {hours} h outages and {starts} starts")
   }
 
   added <= budget
@@ -47,7 +47,9 @@ fn main() -> u8 {
   var failures = 0
   for hours in 2..=longest_outage_hours {
     for kibibytes in 1..=140 {
-      if not fits(kibibytes * 1024, hours) { failures += 1 }
+      for starts in [1, 5] {
+        if not fits(kibibytes * 1024, hours, starts) { failures += 1 }
+      }
     }
   }
 

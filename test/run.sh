@@ -31,6 +31,48 @@ for memory in 256K 1G; do
 done
 grep -q ' 262144 of 262144 bytes used' stats-256K
 
+# Each cell of --start any is the lowest of the 24 runs, over the first start that gives it.
+head -n 2001 fleet.csv > part.csv
+for start in $(seq 24); do "$PROGRAM" part.csv air.csv --start "$start" > "from-$start"; done
+awk '
+  FNR == 1 { start++; row = 0 }
+  /^(summer|spring|winter) / {
+    name[++row] = $1
+    for (i = 2; i <= 6; i++) {
+      load = $i == "none" ? -1 : $i + 0
+      if (start == 1 || load < lowest[row, i]) { lowest[row, i] = load; worst[row, i] = start }
+    }
+  }
+  END {
+    for (r = 1; r <= row; r++) {
+      loads = name[r]; starts = "worst start"
+      for (i = 2; i <= 6; i++) {
+        loads = loads " " (lowest[r, i] < 0 ? "none" : lowest[r, i])
+        starts = starts " " (lowest[r, i] == 3000 ? "-" : worst[r, i])
+      }
+      print loads; print starts
+    }
+  }' $(seq -f 'from-%g' 24) > expected
+test "$(grep -c '^winter ' expected)" = 2000
+for memory in 256K 64M; do
+  "$PROGRAM" part.csv air.csv --start any --memory $memory > any
+  awk '/^(summer|spring|winter|  worst) / { $1 = $1; print }' any | cmp expected -
+done
+
+# The default budget holds this fleet's trajectories for one start, so it has to for 24. If it
+# didn't, they'd be simulated again and again, and 24 separate runs would be quicker.
+"$PROGRAM" fleet.csv air.csv --start any --stats 2> stats-any > /dev/null
+test "$(cut -d ' ' -f 1 stats-any)" -lt $((2 * $(cut -d ' ' -f 1 stats-1G)))
+
+# A year repeats, and its two hot hours are its last and its first.
+awk 'BEGIN {
+  print "hour,year"
+  for (h = 1; h <= 8760; h++) print h "," (h == 1 || h == 8760 ? 45 : 10)
+}' > year.csv
+head -n 2 fleet.csv > one.csv
+"$PROGRAM" one.csv year.csv --start any --windows 2,24 --allowance 5 > any
+grep -q '^  worst start  8760 ' any
+
 # Where both streams go to one file, the warning follows the last table.
 sed 's/,400$/,40/' fleet.csv > percent.csv
 "$PROGRAM" percent.csv air.csv > expected 2> /dev/null
