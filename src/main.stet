@@ -9,7 +9,7 @@ import ./options { Options }
 import ./profiles
 import ./rating { LoadRange }
 import ./simulator { Simulator }
-import ./starts { Choice, air_for }
+import ./starts { Choice, air_for, is_air_for }
 import ./tables { Study }
 
 // The ways that a run can fail. Each one holds the message for the user.
@@ -39,12 +39,20 @@ claim before print_tables(_, transformers, simulator) {
 }
 
 claim before print_tables(study, _, simulator) {
-  any profiles.parse returned weather {
-    study.profile_names.size == weather.size
-      and simulator.profiles.size == weather.size
-      and every i, profile in weather {
-        study.profile_names[i] == profile.name and identical(simulator.profiles[i], profile.ambient)
-      }
+  any cli.read<Options>(_, _, _, _, _) returned options {
+    any profiles.parse returned weather {
+      (choice, longest) = (options.start else Choice.span(1, 1), options.windows.longest())
+      study.profile_names.size == weather.size
+        and simulator.profiles.size == weather.size
+        and simulator.starts == study.starts.size
+        and study.is_start_chosen == (options.start is not none)
+        and every i, profile in weather {
+          study.profile_names[i] == profile.name
+            and choice.fits(profile.ambient.size, longest)
+            and choice.has_starts(profile.ambient.size, study.starts)
+            and is_air_for(study.starts, profile.ambient, longest, simulator.profiles[i])
+        }
+    }
   }
 }
 
@@ -67,6 +75,7 @@ fn print_tables(study: Study, transformers: [fleet.Transformer], edit simulator:
       and identical(transformers.get(Study.table_for.calls.size), some(transformer))
       and identical(used.designs, old simulator.designs)
       and identical(used.profiles, old simulator.profiles)
+      and used.starts == old simulator.starts
       and used.budget == old simulator.budget
   }
 

@@ -29,6 +29,10 @@ fn parse_temperature(cell: Str) -> Celsius? { Celsius.of(try cell.trim().to_floa
 
 // Returns at least one profile. They all have the file's hours, which the longest window fits in.
 pub fn parse(text: Str, longest: Window) -> List<Profile> {
+  claim if succeeds {
+    result.size > 0 and every profile in result { profile.ambient.size == result[0].ambient.size }
+  }
+
   cleared = sheet.clear_blank_rows(text)
   var reader = csv.named_reader(cleared, ',')
   reader.rename_columns(name => name.trim())

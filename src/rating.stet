@@ -1,4 +1,6 @@
 // The two tests that a load has to pass, and the search for the highest load that passes them.
+part proofs/lowest
+
 import ./simulator { Ambient, Outage, Simulator, longest_outage_hours }
 import ./thermal { Celsius, Constants, Hour, Load, Positive, StartCount, simulate_outage }
 
@@ -32,22 +34,31 @@ pub spec fn question(simulator: Simulator, outage: Outage, limits: Limits) -> Qu
   }
 }
 
-// A fresh simulation of the outage from one start, which is counted from 0.
-spec fn Question.hours_from(self, start: Size, load: Load) -> [Hour] {
-  require @outage.design < @designs.size, @outage.profile < @profiles.size
-  require start < @starts <= @profiles[@outage.profile].size + 1
+// The outage's profile is known, and has this start, which is counted from 0.
+pub spec fn Question.has_start(self, start: Int) -> Bool {
+  air = @profiles.get(@outage.profile) else return false
+  0 <= start < @starts and @starts - 1 <= air.size <= Size.max_items()
+}
 
-  air = @profiles[@outage.profile]
-  hours = air.size - (@starts - 1)
-  simulate_outage(@designs[@outage.design], air[start..start + hours], @outage.prior_load, load)
+// The air that the outage meets from that start.
+spec fn Question.air_from(self, start: Int) -> [Celsius] {
+  require @has_start(start)
+
+  thermal.air_from(@profiles[@outage.profile], @starts, start)
+}
+
+// A fresh simulation of the outage from that start.
+spec fn Question.hours_from(self, start: Int, load: Load) -> [Hour] {
+  require @outage.design < @designs.size, @has_start(start)
+
+  simulate_outage(@designs[@outage.design], @air_from(start), @outage.prior_load, load)
 }
 
 // From this start, the hot-spot is under its limit and the lost life fits the allowance, in every
 // hour of the window.
 pub spec fn Question.passes_from(self, start: Int, window: Int, load: Int) -> Bool {
-  if @outage.design >= @designs.size or @outage.profile >= @profiles.size { return false }
+  if @outage.design >= @designs.size or not @has_start(start) { return false }
   if not 0 <= load <= Int.max_value() { return false }
-  if not 0 <= start < @starts <= @profiles[@outage.profile].size + 1 { return false }
 
   hours = @hours_from(start, load)
   window <= hours.size and every hour in 0..window {
@@ -68,6 +79,23 @@ pub spec fn Question.is_answer(self, window: Int, range: LoadRange, answer: Load
     and (load == range.top or not @passes(window, load + 1))
 }
 
+// The named start is the first that can't carry more than the answer. The top of the range has
+// none.
+pub spec fn Question.is_worst_start(
+  self,
+  window: Int,
+  range: LoadRange,
+  answer: Load?,
+  named: Size?,
+) -> Bool {
+  start = named else return answer == range.top
+  next = (answer else range.bottom - 1) + 1
+  next <= range.top
+    and start < @starts
+    and not @passes_from(start, window, next)
+    and every earlier in 0..start { @passes_from(earlier, window, next) }
+}
+
 // Each window has its answer, and a longer one's is never higher.
 pub spec fn Question.is_row(self, windows: [Window], range: LoadRange, loads: [Load?]) -> Bool {
   loads.size == windows.size and every i, load in loads {
@@ -80,26 +108,27 @@ pub spec fn Question.is_row(self, windows: [Window], range: LoadRange, loads: [L
 // `pow` and `exp` keep their arguments' order in the simulations of these two loads.
 pub spec fn Question.math_keeps_order(self, low: Int, high: Int) -> Bool {
   @outage.design < @designs.size
-    and @outage.profile < @profiles.size
+    and @has_start(0)
     and 0 <= low <= high <= Int.max_value()
-    and thermal.math_keeps_order(
-      @designs[@outage.design],
-      @profiles[@outage.profile],
-      @outage.prior_load,
-      low,
-      high,
-    )
+    and every start in 0..@starts {
+      thermal.math_keeps_order(
+        @designs[@outage.design],
+        @air_from(start),
+        @outage.prior_load,
+        low,
+        high,
+      )
+    }
 }
 
-proof fn less_load_passes(asked: Question, window: Int, low: Int, high: Int) {
-  claim if asked.math_keeps_order(low, high) and asked.passes(window, high) {
-    asked.passes(window, low)
+proof fn less_load_passes_from(asked: Question, start: Int, window: Int, low: Int, high: Int) {
+  claim if asked.math_keeps_order(low, high) and asked.passes_from(start, window, high) {
+    asked.passes_from(start, window, low)
   }
 
-  if asked.math_keeps_order(low, high) and asked.passes(window, high) {
-    (constants, ambient) =
-      (asked.designs[asked.outage.design], asked.profiles[asked.outage.profile])
-    light = asked.hours_from(0, low)
+  if asked.math_keeps_order(low, high) and asked.passes_from(start, window, high) {
+    (constants, ambient) = (asked.designs[asked.outage.design], asked.air_from(start))
+    light = asked.hours_from(start, low)
     prove every hour in 0..window {
       light[hour].hot_spot < asked.limits.hot_spot
         and light[hour].life_lost <= asked.limits.allowance
@@ -108,6 +137,20 @@ proof fn less_load_passes(asked: Question, window: Int, low: Int, high: Int) {
         constants, ambient, asked.outage.prior_load, low, high, hour,
       )
     }
+  }
+}
+
+proof fn less_load_passes(asked: Question, window: Int, low: Int, high: Int) {
+  claim if asked.math_keeps_order(low, high) and asked.passes(window, high) {
+    asked.passes(window, low)
+  }
+
+  prove every start in 0..asked.starts {
+    if asked.math_keeps_order(low, high) and asked.passes_from(start, window, high) {
+      asked.passes_from(start, window, low)
+    }
+  } by {
+    less_load_passes_from(asked, start, window, low, high)
   }
 }
 
@@ -175,6 +218,68 @@ fn Limits.are_kept(self, hours: [Hour]) -> Bool {
   hours.all(hour => hour.hot_spot < @hot_spot and hour.life_lost <= @allowance)
 }
 
+// True if the load passes from every start.
+fn passes_from_all(
+  edit simulator: Simulator,
+  outage: Outage,
+  limits: Limits,
+  window: Window,
+  load: Load,
+) -> Bool {
+  require simulator.covers(outage, window)
+
+  spec asked = question(old simulator, outage, limits)
+  claim result == asked.passes(window, load)
+  claim identical(simulator.designs, old simulator.designs)
+  claim identical(simulator.profiles, old simulator.profiles)
+  claim simulator.starts == old simulator.starts and simulator.budget == old simulator.budget
+
+  worst = simulator.trajectory(outage, load)
+  prove every hour in 0..window {
+    worst[hour].is_within(limits.hot_spot, limits.allowance) == every start in 0..asked.starts {
+      asked.hours_from(start, load)[hour].is_within(limits.hot_spot, limits.allowance)
+    }
+  } by {
+    thermal.worst_stands_for_all(
+      asked.designs[outage.design],
+      asked.profiles[outage.profile],
+      asked.starts,
+      outage.prior_load,
+      load,
+      asked.starts - 1,
+      hour,
+      limits.hot_spot,
+      limits.allowance,
+    )
+  }
+
+  limits.are_kept(worst[..window])
+}
+
+// True if the load passes from this start, which is counted from 0.
+fn passes_from_one(
+  simulator: Simulator,
+  start: Size,
+  outage: Outage,
+  limits: Limits,
+  window: Window,
+  load: Load,
+) -> Bool {
+  require start < simulator.starts, simulator.covers(outage, window)
+
+  spec asked = question(simulator, outage, limits)
+  claim result == asked.passes_from(start, window, load)
+
+  proof thermal.hours_ignore_later_air(
+    asked.designs[outage.design],
+    asked.air_from(start),
+    outage.prior_load,
+    load,
+    window,
+  )
+  limits.are_kept(simulator.simulate_from(start, outage, load, window))
+}
+
 // Returns none if even the bottom of the range fails a test. It bisects, since more load is never
 // cooler. Every search bisects the whole range, so that the windows of one transformer and the
 // transformers of one design try the same loads, and share their trajectories.
@@ -203,7 +308,7 @@ pub fn highest_load(
       == asked.bisect(window, range.bottom - 1, range.top)
 
     load = ceiling - (ceiling - 1 - passing) / 2
-    if limits.are_kept(simulator.trajectory(outage, load)[..window]) {
+    if passes_from_all(edit simulator, outage, limits, window, load) {
       passing = load
     } else {
       ceiling = load - 1
@@ -262,15 +367,20 @@ pub fn worst_start(
 ) -> Size? {
   require simulator.covers(outage, window)
 
+  spec asked = question(simulator, outage, limits)
+  claim if asked.is_answer(window, range, answer) {
+    asked.is_worst_start(window, range, answer, result)
+  }
+
   if answer == range.top { return none }
   too_much = if answer is some(load) { load + 1 } else { range.bottom }
 
   // The search found that some start fails, so the last needs no trying.
   last = simulator.starts - 1
   for start in 0..last {
-    if not limits.are_kept(simulator.simulate_from(start, outage, too_much, window)) {
-      return start
-    }
+    invariant every earlier in 0..start { asked.passes_from(earlier, window, too_much) }
+
+    if not passes_from_one(simulator, start, outage, limits, window, too_much) { return start }
   }
 
   last

@@ -51,8 +51,41 @@ pub StartError is Shown {
 // The hours of a span, in its order.
 pub type Starts = List<FileHour> where it.size > 0
 
+// The starts run from the chosen first hour to the chosen last, an hour at a time, and once at most
+// round the file.
+pub spec fn Choice.has_starts(self, file_hours: Int, starts: [FileHour]) -> Bool {
+  0 < starts.size <= file_hours
+    and match self {
+      :any_hour => starts[0] == 1 and starts[starts.size - 1] == file_hours
+      :span(first, last) => starts[0] == first and starts[starts.size - 1] == last
+    }
+    and are_in_a_row(starts, file_hours)
+}
+
+spec fn are_in_a_row(starts: [FileHour], file_hours: Int) -> Bool {
+  every later, start in starts {
+    start <= file_hours and (start == starts[0] + later or start == starts[0] + later - file_hours)
+  }
+}
+
+// The chosen hours are in the file. Unless it's whole days, no outage from one runs off its end.
+pub spec fn Choice.fits(self, file_hours: Int, longest: Int) -> Bool {
+  :span(first, last) = self else return file_hours % 24 == 0
+  first <= file_hours
+    and last <= file_hours
+    and (file_hours % 24 == 0 or first <= last and last + longest - 1 <= file_hours)
+}
+
 // Fails unless the file can rate the longest window from each of the chosen hours.
 pub fn Choice.starts_in(self, file_hours: FileHour, longest: Window) -> Starts {
+  claim succeeds == @fits(file_hours, longest)
+  claim if succeeds { @has_starts(file_hours, result) }
+
+  // Air that the file doesn't give is never made up for profiles that don't repeat.
+  claim if succeeds and file_hours % 24 != 0 {
+    every start in result { start + longest - 1 <= file_hours }
+  }
+
   (first, last) = match self {
     :any_hour => (1, file_hours)
     :span(from, to) => (from, to)
@@ -62,6 +95,7 @@ pub fn Choice.starts_in(self, file_hours: FileHour, longest: Window) -> Starts {
 
   count = if first <= last { last - first + 1 } else { file_hours - first + 1 + last }
   starts = List.filled_by(count, later => FileHour((first - 1 + later) % file_hours + 1))
+  prove if first > last { starts[file_hours - first] == file_hours }
   if file_hours % hours_in_a_day != 0 {
     if starts.first_where(start => start - 1 > file_hours - longest) is some(late) {
       fail StartError.past_the_end(late, file_hours, longest)
@@ -71,8 +105,24 @@ pub fn Choice.starts_in(self, file_hours: FileHour, longest: Window) -> Starts {
   starts
 }
 
+// An outage from each start has that hour's air in its first hour, then the next hour's, and so on.
+pub spec fn is_air_for(
+  starts: [FileHour],
+  profile: [Celsius],
+  longest: Int,
+  air: [Celsius],
+) -> Bool {
+  profile.size > 0 and air.size == starts.size - 1 + longest and every later, start in starts {
+    every hour in 0..longest {
+      identical(air[later + hour], profile[(start - 1 + hour) % profile.size])
+    }
+  }
+}
+
 // The air from the first start to the end of the last one's outage. After a profile's last hour
 // comes its first.
 pub fn air_for(starts: Starts, profile: [Celsius], longest: Window) -> Ambient {
+  claim if are_in_a_row(starts, profile.size) { is_air_for(starts, profile, longest, result) }
+
   List.filled_by(starts.size - 1 + longest, hour => profile[(starts[0] - 1 + hour) % profile.size])
 }

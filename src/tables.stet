@@ -4,7 +4,7 @@ import unicode
 import ./fleet { Transformer }
 import ./rating { Limits, LoadRange, Question, Window, highest_loads, worst_start }
 import ./simulator { Ambient, Outage, Simulator }
-import ./starts { FileHour, Starts }
+import ./starts { Starts }
 import ./thermal { Constants, Load, Positive }
 
 // What all the tables of a run have in common.
@@ -80,6 +80,8 @@ fn outage_of(transformer: Transformer, profile: Size) -> Outage {
 }
 
 fn Study.rate(self, transformer: Transformer, edit simulator: Simulator) -> List<List<Load?>> {
+  require simulator.starts == @starts.size
+
   claim @is_rating(old simulator.designs, old simulator.profiles, transformer, result)
   claim identical(simulator.designs, old simulator.designs)
   claim identical(simulator.profiles, old simulator.profiles)
@@ -97,59 +99,104 @@ fn Study.rate(self, transformer: Transformer, edit simulator: Simulator) -> List
   loads
 }
 
-// The hour that sets each of the loads. With only one start, there are no rows.
+// With several starts, each load has the start that sets it.
+pub spec fn Study.are_worst_starts(
+  self,
+  designs: [Constants],
+  profiles: [Ambient],
+  transformer: Transformer,
+  loads: [List<Load?>],
+  worst: [List<Size?>],
+) -> Bool {
+  @starts.size == 1
+    or worst.size == loads.size and every profile, row in worst {
+      row.size == @windows.size and row.size == loads[profile].size and every column, start in row {
+        @question(designs, profiles, transformer, profile)
+          .is_worst_start(@windows[column], @range, loads[profile][column], start)
+      }
+    }
+}
+
+// The start that sets each load, as a position in `starts`. With only one start, there are no rows.
 fn Study.worst_starts(
   self,
   transformer: Transformer,
   loads: [List<Load?>],
   simulator: Simulator,
-) -> List<List<FileHour?>> {
+) -> List<List<Size?>> {
+  require simulator.starts == @starts.size
+  claim if @is_rating(simulator.designs, simulator.profiles, transformer, loads) {
+    @are_worst_starts(simulator.designs, simulator.profiles, transformer, loads, result)
+  }
+
   if @starts.size == 1 { return [] }
 
   limits = @limits_for(transformer)
   List.filled_by(loads.size, profile => List.filled_by(@windows.size, column => {
     (outage, load) = (outage_of(transformer, profile), loads[profile][column])
     worst_start(simulator, outage, limits, @windows[column], @range, load)
-      .map(start => @starts[start])
   }))
 }
 
-fn start_cell(start: FileHour?) -> Text {
-  if start is some(hour) { "{hour}" } else { "-" }
+fn Study.start_cell(self, start: Size?) -> Text {
+  if start is some(position) { "{@starts[position]}" } else { "-" }
 }
 
 fn load_cell(load: Load?) -> Text {
   if load is some(per_mille) { "{per_mille}" } else { "none" }
 }
 
-// Each load is in the row that names its profile, and in the column that names its window.
-spec fn Study.are_cells_of(self, loads: [List<Load?>], rows: [List<Text>]) -> Bool {
-  rows.size == loads.size + 1
+// Each load is in the row that names its profile, and in the column that names its window. With
+// several starts, its worst start is just under it.
+spec fn Study.are_cells_of(
+  self,
+  loads: [List<Load?>],
+  worst: [List<Size?>],
+  rows: [List<Text>],
+) -> Bool {
+  step = if @starts.size > 1 { 2 } else { 1 }
+  rows.size == step * loads.size + 1
     and loads.size == @profile_names.size
     and rows[0].size == @windows.size + 1
     and (every column, window in @windows { rows[0][column + 1] == "{window} h" })
-    and every profile, row in loads {
-      rows[profile + 1].size == row.size + 1
-        and rows[profile + 1][0] == @profile_names[profile]
-        and every column, load in row {
-          if load is some(per_mille) {
-            rows[profile + 1][column + 1] == "{per_mille}"
-          } else {
-            rows[profile + 1][column + 1] == "none"
-          }
-        }
+    and (every profile, row in loads {
+      shows_loads(rows[step * profile + 1], @profile_names[profile], row)
+    })
+    and if @starts.size > 1 {
+      worst.size == loads.size
+        and every profile, row in worst { @shows_starts(rows[2 * profile + 2], row) }
     }
 }
 
-fn Study.cells(self, loads: [List<Load?>], worst: [List<FileHour?>]) -> List<List<Text>> {
-  require loads.size == @profile_names.size
-  claim @are_cells_of(loads, result)
+spec fn shows_loads(cells: [Text], name: Str, loads: [Load?]) -> Bool {
+  cells.size == loads.size + 1 and cells[0] == name and every column, load in loads {
+    if load is some(per_mille) {
+      cells[column + 1] == "{per_mille}"
+    } else {
+      cells[column + 1] == "none"
+    }
+  }
+}
+
+spec fn Study.shows_starts(self, cells: [Text], worst: [Size?]) -> Bool {
+  cells.size == worst.size + 1 and cells[0] == "  worst start" and every column, start in worst {
+    if start is some(position) {
+      position < @starts.size and cells[column + 1] == "{@starts[position]}"
+    } else {
+      cells[column + 1] == "-"
+    }
+  }
+}
+
+fn Study.cells(self, loads: [List<Load?>], worst: [List<Size?>]) -> List<List<Text>> {
+  require loads.size == @profile_names.size, @starts.size == 1 or worst.size == loads.size
+  claim @are_cells_of(loads, worst, result)
 
   var rows: List<List<Text>> = [["profile"] + @windows.map(window => "{window} h")]
   for profile, name in @profile_names {
     rows.push([name] + loads[profile].map(load_cell))
     if @starts.size > 1 {
-      rows.push(["  worst start"] + worst[profile].map(start_cell))
+      rows.push(["  worst start"] + worst[profile].map(start => @start_cell(start)))
     }
   }
 
@@ -159,10 +206,15 @@ fn Study.cells(self, loads: [List<Load?>], worst: [List<FileHour?>]) -> List<Lis
 // The table has a column for each window and a row for each profile. With several starts, each of
 // those has a row of worst starts under it.
 pub fn Study.table_for(self, transformer: Transformer, edit simulator: Simulator) -> Text {
+  require simulator.starts == @starts.size
+
   claim any Study.rate returned loads {
     @is_rating(old simulator.designs, old simulator.profiles, transformer, loads)
-      and any unicode.format_table(rows, _) returned lines {
-        @are_cells_of(loads, rows) and result == "{heading(transformer)}\n{lines}"
+      and any Study.worst_starts returned worst {
+        @are_worst_starts(old simulator.designs, old simulator.profiles, transformer, loads, worst)
+          and any unicode.format_table(rows, _) returned lines {
+            @are_cells_of(loads, worst, rows) and result == "{heading(transformer)}\n{lines}"
+          }
       }
   }
 

@@ -1,5 +1,5 @@
 // How a transformer heats and ages under load, by the equations of IEEE C57.91, clause 7.
-part proofs/thermal
+part proofs/thermal, proofs/worst
 
 import ./proofs/floats { at_most }
 
@@ -139,6 +139,13 @@ fn higher(one: F64, other: F64) -> F64 {
   if one.is_nan() or other <= one { one } else { other }
 }
 
+fn Hour.worst_with(self, other: Hour) -> Hour {
+  Hour {
+    hot_spot: higher(@hot_spot, other.hot_spot),
+    life_lost: higher(@life_lost, other.life_lost),
+  }
+}
+
 // Simulates outages of one length that begin in each of `ambient`'s first `starts` hours, so that
 // the last of them ends where `ambient` does. Each hour of the result has the highest hot-spot and
 // the most lost life of any of them, so it's within a limit just when they all are.
@@ -151,17 +158,22 @@ pub fn simulate_worst(
 ) -> Trajectory {
   require starts - 1 <= ambient.size
 
+  claim result.size == ambient.size - (starts - 1)
+  claim every hour, worst in result {
+    identical(worst, worst_up_to(constants, ambient, starts, prior_load, load, starts - 1, hour))
+  }
+
   hours = ambient.size - (starts - 1)
   heating = Heating.new(constants, prior_load, load)
   var worst = heating.trajectory(ambient[..hours])
   for start in 1..starts {
-    later = heating.trajectory(ambient[start..start + hours])
-    for hour, edit so_far in worst {
-      so_far = Hour {
-        hot_spot: higher(so_far.hot_spot, later[hour].hot_spot),
-        life_lost: higher(so_far.life_lost, later[hour].life_lost),
-      }
+    invariant worst.size == hours
+    invariant every hour, so_far in worst {
+      identical(so_far, worst_up_to(constants, ambient, starts, prior_load, load, start - 1, hour))
     }
+
+    later = heating.trajectory(ambient[start..start + hours])
+    for hour, edit so_far in worst { so_far = so_far.worst_with(later[hour]) }
   }
 
   worst

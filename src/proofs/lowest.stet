@@ -1,0 +1,51 @@
+// Proves that several starts give the lowest of the cells that they give one at a time.
+part of rating
+
+// What a run that chooses just this start asks.
+pub spec fn Question.alone(self, start: Int) -> Question {
+  require @has_start(start)
+
+  Question {
+    ..self,
+    profiles: [@air_from(start)],
+    starts: 1,
+    outage: Outage { ..@outage, profile: 0 },
+  }
+}
+
+proof fn alone_passes(asked: Question, start: Int, window: Int, load: Int) {
+  require asked.has_start(start)
+  claim asked.alone(start).passes(window, load) == asked.passes_from(start, window, load)
+
+  prove identical(asked.alone(start).air_from(0), asked.air_from(start))
+  prove asked.alone(start).passes_from(0, window, load) == asked.passes_from(start, window, load)
+}
+
+// Compares a cell and its named start with `own`, the cell that any one of the starts gives alone.
+pub proof fn answer_is_the_lowest_of_the_starts(
+  asked: Question,
+  window: Int,
+  range: LoadRange,
+  answer: Load?,
+  named: Size?,
+  start: Size,
+  own: Load?,
+) {
+  require asked.has_start(start)
+  require asked.is_answer(window, range, answer), asked.is_worst_start(window, range, answer, named)
+  require asked.alone(start).is_answer(window, range, own)
+
+  spec lowest = answer else range.bottom - 1
+  spec its = own else range.bottom - 1
+  spec is_in_order = lowest == its or asked.math_keeps_order(min(lowest, its) + 1, max(lowest, its))
+  claim if is_in_order { (answer else -1) <= (own else -1) }
+
+  // The named start gives the same cell, and no earlier one does. If none is named, they all do.
+  claim if is_in_order and (named is none or named == start) { own == answer }
+  claim if named is some(worst) and start < worst { own != answer }
+
+  alone_passes(asked, start, window, its)
+  alone_passes(asked, start, window, its + 1)
+  less_load_passes_from(asked, start, window, its + 1, lowest)
+  less_load_passes_from(asked, start, window, lowest + 1, its)
+}

@@ -1,0 +1,122 @@
+// Proves that the worst of several starts is within a limit just when each of them is.
+part of thermal
+
+proof fn life_lost_ignores_later_air(
+  constants: Constants,
+  ambient: [Celsius],
+  prior_load: Load,
+  load: Load,
+  window: Size,
+  hours: Int,
+) {
+  require hours <= window <= ambient.size
+  decreases hours
+  claim identical(
+    life_lost_after(constants, ambient[..window], prior_load, load, hours),
+    life_lost_after(constants, ambient, prior_load, load, hours),
+  )
+
+  if hours > 0 {
+    life_lost_ignores_later_air(constants, ambient, prior_load, load, window, hours - 1)
+  }
+}
+
+// A shorter outage is the beginning of a longer one.
+pub proof fn hours_ignore_later_air(
+  constants: Constants,
+  ambient: [Celsius],
+  prior_load: Load,
+  load: Load,
+  window: Size,
+) {
+  require window <= ambient.size
+
+  spec short = simulate_outage(constants, ambient[..window], prior_load, load)
+  spec long = simulate_outage(constants, ambient, prior_load, load)
+  claim every hour in 0..window { identical(short[hour], long[hour]) } by {
+    life_lost_ignores_later_air(constants, ambient, prior_load, load, window, hour + 1)
+  }
+}
+
+// The air that an outage meets from one of several starts, which is counted from 0.
+pub spec fn air_from(ambient: [Celsius], starts: Int, start: Int) -> [Celsius] {
+  require 0 <= start < starts <= ambient.size + 1
+
+  ambient[start..start + (ambient.size - (starts - 1))]
+}
+
+// One hour of the outage from one start.
+pub spec fn hour_from(
+  constants: Constants,
+  ambient: [Celsius],
+  starts: Int,
+  prior_load: Load,
+  load: Load,
+  start: Int,
+  hour: Int,
+) -> Hour {
+  require 0 <= start < starts, 0 <= hour <= ambient.size - starts
+
+  air = air_from(ambient, starts, start)
+  Hour {
+    hot_spot: air[hour] + peak_rise(constants, prior_load, load, hour),
+    life_lost: life_lost_after(constants, air, prior_load, load, hour + 1),
+  }
+}
+
+// The worst of that hour, over the starts up to `last`.
+pub spec fn worst_up_to(
+  constants: Constants,
+  ambient: [Celsius],
+  starts: Int,
+  prior_load: Load,
+  load: Load,
+  last: Int,
+  hour: Int,
+) -> Hour {
+  require 0 <= last < starts, 0 <= hour <= ambient.size - starts
+  decreases last
+
+  own = hour_from(constants, ambient, starts, prior_load, load, last, hour)
+  if last == 0 { return own }
+  worst_up_to(constants, ambient, starts, prior_load, load, last - 1, hour).worst_with(own)
+}
+
+pub spec fn Hour.is_within(self, limit: F64, allowance: F64) -> Bool {
+  @hot_spot < limit and @life_lost <= allowance
+}
+
+pub proof fn worst_stands_for_all(
+  constants: Constants,
+  ambient: [Celsius],
+  starts: Int,
+  prior_load: Load,
+  load: Load,
+  last: Int,
+  hour: Int,
+  limit: F64,
+  allowance: F64,
+) {
+  require 0 <= last < starts, 0 <= hour <= ambient.size - starts
+  decreases last
+  claim worst_up_to(constants, ambient, starts, prior_load, load, last, hour)
+      .is_within(limit, allowance)
+    == every start in 0..=last {
+      hour_from(constants, ambient, starts, prior_load, load, start, hour)
+        .is_within(limit, allowance)
+    }
+
+  if last > 0 {
+    worst_stands_for_all(
+      constants,
+      ambient,
+      starts,
+      prior_load,
+      load,
+      last - 1,
+      hour,
+      limit,
+      allowance,
+    )
+  }
+}
