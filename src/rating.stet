@@ -378,8 +378,6 @@ pub fn worst_start(
   // The search found that some start fails, so the last needs no trying.
   last = simulator.starts - 1
   for start in 0..last {
-    invariant every earlier in 0..start { asked.passes_from(earlier, window, too_much) }
-
     if not passes_from_one(simulator, start, outage, limits, window, too_much) { return start }
   }
 

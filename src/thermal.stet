@@ -99,7 +99,6 @@ inline fn Heating.trajectory(self, ambient: [Celsius]) -> Trajectory {
   var hours = List<Hour>()
   hours.reserve(ambient.size)
   for done, air in ambient {
-    invariant hours.size == done
     invariant identical(rises, rises_after(@constants, @prior_load, @load, done))
     invariant identical(life_lost, life_lost_after(@constants, ambient, @prior_load, @load, done))
 
@@ -167,7 +166,6 @@ pub fn simulate_worst(
   heating = Heating.new(constants, prior_load, load)
   var worst = heating.trajectory(ambient[..hours])
   for start in 1..starts {
-    invariant worst.size == hours
     invariant every hour, so_far in worst {
       identical(so_far, worst_up_to(constants, ambient, starts, prior_load, load, start - 1, hour))
     }

@@ -16,9 +16,6 @@ pub spec fn Question.alone(self, start: Int) -> Question {
 proof fn alone_passes(asked: Question, start: Int, window: Int, load: Int) {
   require asked.has_start(start)
   claim asked.alone(start).passes(window, load) == asked.passes_from(start, window, load)
-
-  prove identical(asked.alone(start).air_from(0), asked.air_from(start))
-  prove asked.alone(start).passes_from(0, window, load) == asked.passes_from(start, window, load)
 }
 
 // Compares a cell and its named start with `own`, the cell that any one of the starts gives alone.
@@ -44,6 +41,7 @@ pub proof fn answer_is_the_lowest_of_the_starts(
   claim if is_in_order and (named is none or named == start) { own == answer }
   claim if named is some(worst) and start < worst { own != answer }
 
+  // This start passes at its own cell and fails one above, which less load or more can't undo.
   alone_passes(asked, start, window, its)
   alone_passes(asked, start, window, its + 1)
   less_load_passes_from(asked, start, window, its + 1, lowest)

@@ -1,26 +1,6 @@
 // Proves that the worst of several starts is within a limit just when each of them is.
 part of thermal
 
-proof fn life_lost_ignores_later_air(
-  constants: Constants,
-  ambient: [Celsius],
-  prior_load: Load,
-  load: Load,
-  window: Size,
-  hours: Int,
-) {
-  require hours <= window <= ambient.size
-  decreases hours
-  claim identical(
-    life_lost_after(constants, ambient[..window], prior_load, load, hours),
-    life_lost_after(constants, ambient, prior_load, load, hours),
-  )
-
-  if hours > 0 {
-    life_lost_ignores_later_air(constants, ambient, prior_load, load, window, hours - 1)
-  }
-}
-
 // A shorter outage is the beginning of a longer one.
 pub proof fn hours_ignore_later_air(
   constants: Constants,
@@ -33,9 +13,7 @@ pub proof fn hours_ignore_later_air(
 
   spec short = simulate_outage(constants, ambient[..window], prior_load, load)
   spec long = simulate_outage(constants, ambient, prior_load, load)
-  claim every hour in 0..window { identical(short[hour], long[hour]) } by {
-    life_lost_ignores_later_air(constants, ambient, prior_load, load, window, hour + 1)
-  }
+  claim every hour in 0..window { identical(short[hour], long[hour]) }
 }
 
 // The air that an outage meets from one of several starts, which is counted from 0.
