@@ -33,4 +33,5 @@ None.
 - Blank rows are skipped, whatever their width, even above the header. In the transformers' file, a heading's case doesn't matter and unknown columns are ignored, though their headings can't repeat either.
 - A profile's hours that no outage reaches are checked, and not used.
 - The memory budget covers the remembered trajectories and their bookkeeping. It leaves out the input files, the program itself and the table that it's working on.
+- With several starts, a trajectory holds each hour's worst of them all. It's charged once, and `--stats` counts it once. Trying the starts one by one to name the worst isn't counted or remembered.
 - The budget's K, M and G are powers of 1,024. When it's full, the trajectory that was used longest ago is forgotten.

@@ -21,9 +21,29 @@ The output begins:
 
 A cell says `none` if no load in the range passes.
 
+**A table made without `--start` holds only for an outage that begins at hour 1.** For one that may begin at any hour:
+
+    tmp/loadtables examples/transformers.csv examples/profiles.csv --start any
+
+The output begins:
+
+    Highest load in per mille of nameplate, searched from 0 to 3000, losing at most 180 h of life, starting at any hour from 1 to 24
+
+    T-101: class pole-25, hot-spot limit 180 °C, prior load 700
+    profile         2 h   4 h   8 h  12 h  24 h
+    heat wave      1612  1415  1267  1207  1146
+      worst start     1    24    21    19    10
+    autumn storm   1833  1614  1450  1383  1309
+      worst start     1    24    20    18    10
+    ice storm      2036  1795  1616  1545  1468
+      worst start     1     1    20    18     9
+
+Each load now passes from every chosen start. Under it is the start that sets it, or the first in the span's order if several do, and `-` if the load is the top of the range. Hours are those of the profiles' `hour` column and not the clock's: the example's hour 1 is its afternoon peak.
+
 | Option | Default | Meaning |
 |-|-|-|
 | `--windows` | `2,4,8,12,24` | Outage lengths, in whole hours from 2 to 24 |
+| `--start` | hour 1 | When the outage may begin: one hour (`15`), a span (`13-18`, or `22-3` round the file's end) or `any` |
 | `--allowance` | `180` | Hours of insulation life that one outage may cost |
 | `--min-load`, `--max-load` | `0`, `3000` | The searched range, in per mille |
 | `--memory` | `64M` | The budget for remembered trajectories, at 1K each and 8K for the cache itself. Below `9K` it keeps none |
@@ -52,7 +72,7 @@ A prior load is always read as per mille, so 130% is written `1300`. One from 1 
 
 **A value in the wrong unit goes unnoticed if it's 200 or more,** as `210` meant as percent would. A run that's refused, or that loses its output, gives no warning.
 
-The second has a row for each hour of the outage, counted from 1, and a column of °C for each profile. It has to last as long as the longest window.
+The second has a row for each hour, counted from 1, and a column of °C for each profile. It has to last as long as the longest window. If it lasts a whole number of days, it repeats, so that its first hour follows its last. Otherwise the longest window has to fit in it from every chosen start.
 
     hour,heat wave,autumn storm,ice storm
     1,41,19,-3
@@ -64,19 +84,23 @@ The proofs start from the options, rows and profiles as they were parsed, and ta
 
 - A run that prints all its tables prints the title, and then one table for each transformer, in the file's order, and nothing else on standard output. Help and usage errors are outside this claim.
 - A finished run warns if, and only if, some prior load is from 1 to 199. It warns once, after the last table and before any `--stats` report.
-- Each cell was searched with its own transformer's constants, limit and prior load, its row's profile, its column's window, and the planner's allowance and range. This stops at the grid of cells that a library lines up in columns.
-- Each cell's load is in the range and passes both tests, in every simulated hour of its window. One per mille more fails, unless the load is the top of the range. A cell says `none` only if the bottom of the range fails.
+- Each cell was searched with its own transformer's constants, limit and prior load, its row's profile, its column's window, and the planner's starts, allowance and range. This stops at the grid of cells that a library lines up in columns.
+- The starts are the hours that `--start` names, in its order, or hour 1 without it. An outage from each has that hour's air first, and then the next hour's. The starts are accepted if, and only if, they're in the file, and it either lasts whole days or has room for the longest window from each.
+- Each cell's load is in the range and passes both tests, from every chosen start and in every simulated hour of its window. One per mille more fails from some start, unless the load is the top of the range. A cell says `none` only if the bottom of the range fails from some start.
+- With several starts, the hour under a cell is the first in the span from which one per mille more fails, or under `none`, from which the bottom of the range does. It's `-` just when the load is the top of the range.
 - More load is never cooler and never ages the insulation less, for any constants, temperatures and loads, with rounding included. So no load further up the range passes, `none` means that no load in it passes, and every load below a printed one passes too. **This supposes** that the library's `pow` and `exp` behave as the exact functions do on the numbers that they're given: a larger argument never gives less, no result is negative, and `exp` of a negative number is at most 1. That is only tested.
-- For one transformer and profile, a longer window never shows a higher load.
-- A remembered trajectory is exactly what simulating that design, profile, prior load and load again would give. Two classes never share a design, even if their constants are equal.
+- Supposing the same, no start gives a lower cell when it's chosen alone, the named start gives the same cell, and no earlier one does.
+- For one transformer and profile, a longer window never shows a higher load, whatever the starts.
+- A remembered trajectory is exactly what simulating that design, profile, prior load and load again would give. With several starts, it holds each hour's worst of them all. Two classes never share a design, even if their constants are equal.
 - Each parsed row becomes one transformer, with that row's id, class, constants, limit and prior load.
-- A run has one cache, and its charge never exceeds `--memory`. The charge is 1K for each trajectory, and 8K once there are any.
+- A run has one cache for all its starts, and its charge never exceeds `--memory`. The charge is 1K for each trajectory, and 8K once there are any.
 
 ## What's only tested
 
 - The thermal equations, against a separate closed-form model and the guide's aging table.
 - What's supposed of `pow` and `exp`, on generated values of any size that the files allow. The search is also compared with a scan of every load, on drawn ranges, constants and temperatures.
-- That the charge covers the memory that the cache really takes. The bytes that it asks for are checked at their peak, for each budget from 9K to 78K, four from 1M to 4M, and the default. The built program's allocator is checked after each trajectory, for each budget from 1K to 140K with every length of outage, and for the default.
-- Turning the text of the files and options into values, the wording of the title and of each table's heading, and lining up the columns. The whole output is compared with the model's on drawn files and options.
+- That the charge covers the memory that the cache really takes. The bytes that it asks for are checked at their peak, for each budget from 9K to 78K, four from 1M to 4M, and the default. The built program's allocator is checked after each trajectory, for each budget from 1K to 140K with every length of outage from one start and from five, and for the default.
+- Turning the text of the files and options into values, the wording of the title and of each table's heading, and lining up the columns. The whole output is compared with the model's on drawn files, options and starts.
+- That the built program's `--start any` gives the lowest of its 24 separate runs and names the first start that does, under two budgets. That it simulates fewer than twice as many trajectories as one of those runs, on a fleet that nearly fills the budget. Its time was only measured by hand.
 - The warning's wording, its counts and the id that it names, which are compared with the model's too. That it leaves the exit code alone, and that a run that's refused or loses its output gives none.
-- That a bad file or option is refused, that a file that lacks any column is refused, that a mistyped heading never changes a transformer's values, that blank rows change nothing, and that a damaged file causes no panic.
+- That a bad file or option is refused, with its message and exit code, that a file that lacks any column is refused, that a mistyped heading never changes a transformer's values, that blank rows change nothing, and that a damaged file causes no panic.
