@@ -85,7 +85,7 @@ The proofs start from the options, rows and profiles as they were parsed, and ta
 - A run that prints all its tables prints the title, and then one table for each transformer, in the file's order, and nothing else on standard output. Help and usage errors are outside this claim.
 - A finished run warns if, and only if, some prior load is from 1 to 199. It warns once, after the last table and before any `--stats` report.
 - Each cell was searched with its own transformer's constants, limit and prior load, its row's profile, its column's window, and the planner's starts, allowance and range. This stops at the grid of cells that a library lines up in columns.
-- The starts are the hours that `--start` names, in its order, or hour 1 without it. An outage from each has that hour's air first, and then the next hour's. The starts are accepted if, and only if, they're in the file, and it either lasts whole days or has room for the longest window from each.
+- The starts are the hours that `--start` names, in its order, or hour 1 without it. An outage from each has that hour's air first, and then the next hour's. No table is printed unless they're in the file, and it either lasts whole days or has room for the longest window from each. That the command refuses no other start is only tested.
 - Each cell's load is in the range and passes both tests, from every chosen start and in every simulated hour of its window. One per mille more fails from some start, unless the load is the top of the range. A cell says `none` only if the bottom of the range fails from some start.
 - With several starts, the hour under a cell is the first in the span from which one per mille more fails, or under `none`, from which the bottom of the range does. It's `-` just when the load is the top of the range.
 - More load is never cooler and never ages the insulation less, for any constants, temperatures and loads, with rounding included. So no load further up the range passes, `none` means that no load in it passes, and every load below a printed one passes too. **This supposes** that the library's `pow` and `exp` behave as the exact functions do on the numbers that they're given: a larger argument never gives less, no result is negative, and `exp` of a negative number is at most 1. That is only tested.
