@@ -1,7 +1,12 @@
 # Notes
 
 ## Open questions about the spec
-None.
+**May a kVA figure be rounded up, past the load that was found safe?** The ticket for `--kva` asks for the nearest whole number, with a half going up. Operators load a transformer to that figure, so rules 1 and 2 cover it, and the program rounds down wherever the ticket would round up.
+- The example's T-101 can carry 1833 per mille for 2 h in the autumn storm, which is 45.825 kVA. The nearest is 46 kVA, or 1840 per mille, which fails. The table says 45.
+- Under the top of the range, rounding up would give a load above `--max-load`.
+- Where it would add less than one per mille, as it does on a large transformer, the figure lies between a load that passes and one that fails. It might pass, but the search can't tell, so that's rounded down too.
+
+The cost is a figure 1 kVA below the ticket's in up to about half of the cells. To have the nearest, the owner would have to exempt the `kVA` row from rules 1, 2 and 9. If whole kVA are too coarse for small transformers, one decimal, rounded down, would keep the rules.
 
 ## Rules that must always hold
 1. A printed load is safe: from every chosen start and all through the window, the hot-spot stays under its limit and the lost life fits the allowance.
@@ -12,6 +17,9 @@ None.
 6. Every transformer is rated from a prior load that its own row gives. Nameplate is never assumed.
 7. A finished run warns if, and only if, some prior load is from 1 to 199. The warning changes neither standard output nor the exit code.
 8. With several starts, each cell is exactly the lowest that those starts give one at a time, with `none` lowest. The start named under it is the first in the span's order that gives that cell, and the top of the range has `-`.
+9. A kVA figure is never more than the load above it. It's the nameplate times that load, divided by 1000 and rounded down to a whole number, and `none` under `none`.
+10. `--kva` never changes a per-mille load or a named start.
+11. A transformer's kVA come from the nameplate in its own row.
 
 ## Other rules
 - The thermal model is the top-oil and hot-spot equations of IEEE C57.91, clause 7, with that guide's aging curve for paper that ages normally at 110 °C.
@@ -30,6 +38,8 @@ None.
 - Transformers and profiles are printed in their files' order, and windows from the shortest, once each.
 - Ids and profile names can't repeat or be blank, a class can't be blank, and each file needs at least one transformer or profile. Names are compared exactly, apart from the spaces around them.
 - Thermal constants and the allowance must be above 0, temperatures above -273 °C, and loads whole numbers from 0.
+- A nameplate is written as the other numbers are, so `2.5e1` is 25, and is kept to about 16 digits. Its kVA are worked out exactly from the number in the table's heading. They can be 0, or less than `--min-load` comes to.
+- Nameplates play no part in the design, so transformers that differ only in them share trajectories.
 - Blank rows are skipped, whatever their width, even above the header. In the transformers' file, a heading's case doesn't matter and unknown columns are ignored, though their headings can't repeat either.
 - A profile's hours that no outage reaches are checked, and not used.
 - The memory budget covers the remembered trajectories and their bookkeeping. It leaves out the input files, the program itself and the table that it's working on.
