@@ -1,5 +1,6 @@
 // Reads the file of transformers, and groups them by design.
 import csv
+import ./kva { Nameplate }
 import ./sheet
 import ./thermal { Celsius, Constants, Load, Positive }
 
@@ -21,12 +22,17 @@ data Row {
 
 Row is csv.Csv
 
+// This column is decoded apart from the others, so that it can hold anything unless it's asked for.
+data NameplateCell { nameplate_kva: Nameplate }
+NameplateCell is csv.Csv
+
 pub data Transformer {
   id: Text,
   class: Text,
   design: Size,  // a position in its Fleet's designs
   hot_spot_limit: Celsius,
   prior_load: Load,
+  nameplate: Nameplate? = none,  // It's read only for a run that shows kVA.
 }
 
 // A design is a class with one set of constants. A class whose transformers differ in their
@@ -62,12 +68,13 @@ pub type Fleet {
     }
   }
 
-pub type FleetError = empty | repeated_id(line: Int)
+pub type FleetError = empty | no_nameplates | repeated_id(line: Int)
 
 pub FleetError is Shown {
   fn text(self) -> Text {
     match self {
       :empty => "there are no transformers"
+      :no_nameplates => "nameplate_kva: there's no column with this name, and --kva needs one"
       :repeated_id(line) => "id: is the same as an earlier transformer's, on line {line}"
     }
   }
@@ -124,7 +131,7 @@ spec fn Row.describes(self, transformer: Transformer, designs: [Constants]) -> B
     and constants.winding_time_minutes == @winding_time_minutes
 }
 
-fn Fleet.add(edit self, row: Row) {
+fn Fleet.add(edit self, row: Row, nameplate: Nameplate?) {
   // No transformer is rated by another's values, and the earlier ones keep theirs.
   claim @transformers.last() is some(added)
     and row.describes(added, @designs)
@@ -141,6 +148,7 @@ fn Fleet.add(edit self, row: Row) {
     design,
     hot_spot_limit: row.hot_spot_limit,
     prior_load: row.prior_load,
+    nameplate,
   })
 }
 
@@ -152,19 +160,24 @@ spec fn Fleet.has_the_decoded_rows(self) -> Bool {
   }
 }
 
-pub fn parse(text: Str) -> Fleet {
+pub fn parse(text: Str, with_nameplates: Bool = false) -> Fleet {
   claim if succeeds { result.has_the_decoded_rows() }
 
   cleared = sheet.clear_blank_rows(text)
   var reader = csv.named_reader(cleared, ',')
   reader.rename_columns(name => name.trim().lower_ascii())
 
+  // Decoding would refuse this too, but its message would call the other columns unknown.
+  if with_nameplates and not reader.names.has("nameplate_kva") { fail FleetError.no_nameplates }
+
+  options = csv.RecordOptions { trim_cells: true }
   var fleet = Fleet {}, ids = Set<Text>()
   while reader.next() {
-    row = reader.decode<Row>(csv.RecordOptions { trim_cells: true })
+    row = reader.decode<Row>(options)
     if ids.has(row.id) { fail FleetError.repeated_id(reader.line) }
     ids.add(row.id)
-    fleet.add(row)
+    cell = if with_nameplates { some(reader.decode<NameplateCell>(options)) } else { none }
+    fleet.add(row, cell?.nameplate_kva)
   }
 
   if fleet.transformers.is_empty() { fail FleetError.empty }

@@ -4,8 +4,8 @@ const pole_cells = "55,25,4,0.8,0.8,3,5"
 
 fn parse_rows(rows: [Text]) -> Fleet { parse("{fleet_header}\n{rows.join("\n")}\n") }
 
-fn problem_in(text: Str) -> Text {
-  _ = parse(text) catch e { return "{e}" }
+fn problem_in(text: Str, with_nameplates: Bool = false) -> Text {
+  _ = parse(text, with_nameplates) catch e { return "{e}" }
   "no problem"
 }
 
@@ -113,4 +113,39 @@ test "a mistake is reported with its place" {
     == "prior_load: is empty, but must be a whole number, on line 2"
   expect problem_in("id,class\nA,pole\n")
     == "top_oil_rise: there's no column with this name, on line 2"
+}
+
+// Transformers that differ only in their ids and nameplates.
+fn file_with_nameplates(heading: Str, cells: [Str]) -> Text {
+  var text = "{heading},{fleet_header}\n"
+  for position, cell in cells { text.add("{cell},T{position},pole,{pole_cells},140,700\n") }
+  text
+}
+
+test "each transformer has its own row's nameplate, and they still share a design" {
+  heading = each("nameplate_kva", " Nameplate_kVA ")
+  text = file_with_nameplates(heading, ["25", " 37.5 ", "1000000", "0.001", "5e2"])
+  fleet = parse(text, with_nameplates: true)
+  expect fleet.transformers.filter_map(transformer => transformer.nameplate)
+    == [25.0, 37.5, 1_000_000.0, 0.001, 500.0]
+  expect fleet.designs == [pole]
+}
+
+test "a bad nameplate is refused if nameplates are asked for, and ignored if not" {
+  bad = each("", " ", "0", "-0", "-25", "1000000.001", "nan", "inf", "25 kVA", `"1,000"`, "unknown")
+  text = file_with_nameplates("nameplate_kva", ["25", bad])
+  expect parse(text, with_nameplates: true) fails csv.RecordError {
+    column: "nameplate_kva",
+    line: 3,
+    ..,
+  }
+
+  expect parse(text).transformers.map(transformer => transformer.nameplate) == [none, none]
+}
+
+test "a mistake in the nameplates is reported with its place" {
+  expect problem_in(file_with_nameplates("nameplate_kva", ["0"]), with_nameplates: true)
+    == "nameplate_kva: must be a number above 0 and at most 1000000, on line 2"
+  expect problem_in(file_with_nameplates("kva", ["25"]), with_nameplates: true)
+    == "nameplate_kva: there's no column with this name, and --kva needs one"
 }
