@@ -104,7 +104,7 @@ fn run(options: Options) {
   claim before Log.line(_) { print_tables returned _ and io.print_error never called }
 
   fleet_text = read_file(options.transformers)
-  units = fleet.parse(fleet_text) catch e {
+  units = fleet.parse(fleet_text, with_nameplates: options.kva) catch e {
     fail Failure.bad_input("{options.transformers.text()}: {e}")
   }
 

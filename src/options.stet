@@ -18,6 +18,7 @@ pub data Options {
   allowance: Positive = 180.0,  // insulation life that one outage may cost
   min_load: Load = 0,  // the bottom of the searched range
   max_load: Load = 3000,  // the top of the searched range
+  kva: Bool,  // show each load in kVA too, from the nameplate_kva column
   memory: Budget = Budget { bytes: default_budget },  // the budget for remembered trajectories
   stats: Bool,  // report the budget's use on standard error
 } where min_load <= max_load, "--min-load is above --max-load"

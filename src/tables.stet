@@ -2,6 +2,7 @@
 import printf
 import unicode
 import ./fleet { Transformer }
+import ./kva { Nameplate }
 import ./rating { Limits, LoadRange, Question, Window, highest_loads, worst_start }
 import ./simulator { Ambient, Outage, Simulator }
 import ./starts { Starts }
@@ -33,9 +34,10 @@ pub fn Study.title(self) -> Text {
 }
 
 fn heading(transformer: Transformer) -> Text {
+  ending = transformer.nameplate.map(nameplate => ", nameplate {nameplate} kVA") else ""
   printf.replace_control_chars(
     "{transformer.id}: class {transformer.class}, hot-spot limit {transformer.hot_spot_limit} °C, "
-      + "prior load {transformer.prior_load}"
+      + "prior load {transformer.prior_load}{ending}"
   )
 }
 
@@ -146,15 +148,20 @@ fn load_cell(load: Load?) -> Text {
   if load is some(per_mille) { "{per_mille}" } else { "none" }
 }
 
-// Each load is in the row that names its profile, and in the column that names its window. With
-// several starts, its worst start is just under it.
+fn kva_cell(nameplate: Nameplate, load: Load?) -> Text {
+  if load is some(per_mille) { "{kva.at_load(nameplate, per_mille)}" } else { "none" }
+}
+
+// Each load is in the row that names its profile, and in the column that names its window. Under it
+// are its kVA if there's a nameplate, and then its worst start if there are several starts.
 spec fn Study.are_cells_of(
   self,
+  nameplate: Nameplate?,
   loads: [List<Load?>],
   worst: [List<Size?>],
   rows: [List<Text>],
 ) -> Bool {
-  step = if @starts.size > 1 { 2 } else { 1 }
+  step = 1 + (if nameplate is none { 0 } else { 1 }) + (if @starts.size > 1 { 1 } else { 0 })
   rows.size == step * loads.size + 1
     and loads.size == @profile_names.size
     and rows[0].size == @windows.size + 1
@@ -162,9 +169,12 @@ spec fn Study.are_cells_of(
     and (every profile, row in loads {
       shows_loads(rows[step * profile + 1], @profile_names[profile], row)
     })
+    and (if nameplate is some(rating) {
+      every profile, row in loads { shows_kva(rows[step * profile + 2], rating, row) }
+    })
     and if @starts.size > 1 {
       worst.size == loads.size
-        and every profile, row in worst { @shows_starts(rows[2 * profile + 2], row) }
+        and every profile, row in worst { @shows_starts(rows[step * profile + step], row) }
     }
 }
 
@@ -172,6 +182,16 @@ spec fn shows_loads(cells: [Text], name: Str, loads: [Load?]) -> Bool {
   cells.size == loads.size + 1 and cells[0] == name and every column, load in loads {
     if load is some(per_mille) {
       cells[column + 1] == "{per_mille}"
+    } else {
+      cells[column + 1] == "none"
+    }
+  }
+}
+
+spec fn shows_kva(cells: [Text], nameplate: Nameplate, loads: [Load?]) -> Bool {
+  cells.size == loads.size + 1 and cells[0] == "  kVA" and every column, load in loads {
+    if load is some(per_mille) {
+      cells[column + 1] == "{kva.at_load(nameplate, per_mille)}"
     } else {
       cells[column + 1] == "none"
     }
@@ -188,13 +208,22 @@ spec fn Study.shows_starts(self, cells: [Text], worst: [Size?]) -> Bool {
   }
 }
 
-fn Study.cells(self, loads: [List<Load?>], worst: [List<Size?>]) -> List<List<Text>> {
+fn Study.cells(
+  self,
+  nameplate: Nameplate?,
+  loads: [List<Load?>],
+  worst: [List<Size?>],
+) -> List<List<Text>> {
   require loads.size == @profile_names.size, @starts.size == 1 or worst.size == loads.size
-  claim @are_cells_of(loads, worst, result)
+  claim @are_cells_of(nameplate, loads, worst, result)
 
   var rows: List<List<Text>> = [["profile"] + @windows.map(window => "{window} h")]
   for profile, name in @profile_names {
     rows.push([name] + loads[profile].map(load_cell))
+    if nameplate is some(rating) {
+      rows.push(["  kVA"] + loads[profile].map(load => kva_cell(rating, load)))
+    }
+
     if @starts.size > 1 {
       rows.push(["  worst start"] + worst[profile].map(start => @start_cell(start)))
     }
@@ -203,8 +232,8 @@ fn Study.cells(self, loads: [List<Load?>], worst: [List<Size?>]) -> List<List<Te
   rows
 }
 
-// The table has a column for each window and a row for each profile. With several starts, each of
-// those has a row of worst starts under it.
+// The table has a column for each window and a row for each profile. Under each of those is a row
+// of kVA if the transformer has a nameplate, and a row of worst starts if there are several starts.
 pub fn Study.table_for(self, transformer: Transformer, edit simulator: Simulator) -> Text {
   require simulator.starts == @starts.size
 
@@ -213,7 +242,8 @@ pub fn Study.table_for(self, transformer: Transformer, edit simulator: Simulator
       and any Study.worst_starts returned worst {
         @are_worst_starts(old simulator.designs, old simulator.profiles, transformer, loads, worst)
           and any unicode.format_table(rows, _) returned lines {
-            @are_cells_of(loads, worst, rows) and result == "{heading(transformer)}\n{lines}"
+            @are_cells_of(transformer.nameplate, loads, worst, rows)
+              and result == "{heading(transformer)}\n{lines}"
           }
       }
   }
@@ -223,7 +253,7 @@ pub fn Study.table_for(self, transformer: Transformer, edit simulator: Simulator
   claim simulator.starts == old simulator.starts and simulator.budget == old simulator.budget
 
   rated = @rate(transformer, edit simulator)
-  rows = @cells(rated, @worst_starts(transformer, rated, simulator))
+  rows = @cells(transformer.nameplate, rated, @worst_starts(transformer, rated, simulator))
   alignments = [unicode.Align.left] + @windows.map(_ => unicode.Align.right)
   "{heading(transformer)}\n{unicode.format_table(rows, alignments)}"
 }
