@@ -3,7 +3,7 @@ import random { Rng }
 import ./model { Unit, draw, draw_air, draw_unit }
 import ./samples { warning }
 
-data Transformer { id: Text, class: Text, unit: Unit }
+data Transformer { id: Text, class: Text, unit: Unit, volt_amperes: Int = 0 }
 data Profile { name: Text, air: List<F64> }
 data Span { option: Text, first: Int, last: Int }
 
@@ -17,6 +17,7 @@ pub type Run {
   top: Int,
   memory: Text,
   span: Span? = none,
+  shows_kva: Bool = false,
 }
 
 // It's often on either side of an end of the range that's warned of.
@@ -93,6 +94,16 @@ pub fn draw_run_with_start(edit rng: Rng) -> Run {
   run
 }
 
+// Gives the file a column of nameplates, in any position, and asks for kVA.
+pub fn Run.draw_nameplates(edit self, edit rng: Rng) {
+  for edit transformer in @transformers {
+    transformer.volt_amperes = (1 + rng.below(1000)) * [1, 100, 1000, 1_000_000][rng.below(4)]
+  }
+
+  @columns.insert(rng.below(@columns.size + 1), "nameplate_kva")
+  @shows_kva = true
+}
+
 fn Run.longest(self) -> Int { @windows.max() else panic("there's a window") }
 
 fn Run.hours(self) -> Int { @profiles[0].air.size }
@@ -129,6 +140,10 @@ fn Run.rating_from(self, start: Int, unit: Unit, profile: Profile, window: Int) 
   unit.rating(air, @allowance, @bottom, @top, slack: 0.0) else -1
 }
 
+fn Transformer.nameplate(self) -> Text {
+  "{@volt_amperes / 1000}.{(@volt_amperes % 1000).zero_pad(3)}".without_trailing_zeros()
+}
+
 fn Transformer.cells(self) -> Map<Text, Text> {
   Map.of_pairs([
     ("id", @id),
@@ -148,7 +163,8 @@ fn Transformer.cells(self) -> Map<Text, Text> {
 pub fn Run.fleet_file(self) -> Text {
   var text = @columns.join(",") + "\n"
   for transformer in @transformers {
-    cells = transformer.cells()
+    var cells = transformer.cells()
+    cells["nameplate_kva"] = transformer.nameplate()
     text.add(@columns.map(column => cells[column]).join(",") + "\n")
   }
 
@@ -168,6 +184,7 @@ pub fn Run.options(self) -> Text {
   "--windows {@windows.map(window => "{window}").join(",")} --allowance {@allowance} "
     + "--min-load {@bottom} --max-load {@top} --memory {@memory}"
     + (@span.map(span => " --start {span.option}") else "")
+    + if @shows_kva { " --kva" } else { "" }
 }
 
 // All that goes to standard error.
@@ -202,18 +219,22 @@ pub fn Run.expected_lines(self) -> List<Text> {
     lines.push(
       "{transformer.id}: class {transformer.class}, hot-spot limit {unit.hot_spot_limit} °C, "
         + "prior load {unit.prior_load}"
+        + if @shows_kva { ", nameplate {transformer.nameplate()} kVA" } else { "" }
     )
     lines.push("profile {windows.map(window => "{window} h").join(" ")}")
     for profile in @profiles {
-      var line = copy profile.name, worst = "worst start"
+      var line = copy profile.name, kva = "kVA", worst = "worst start"
       for window in windows {
         ratings = starts.map(start => @rating_from(start, unit, profile, window))
         first = ratings.find_min_by(load => load) else panic("there's a start")
         line.add(if ratings[first] >= 0 { " {ratings[first]}" } else { " none" })
+        whole_kva = transformer.volt_amperes * ratings[first] / 1_000_000
+        kva.add(if ratings[first] >= 0 { " {whole_kva}" } else { " none" })
         worst.add(if ratings[first] == @top { " -" } else { " {starts[first]}" })
       }
 
       lines.push(line)
+      if @shows_kva { lines.push(kva) }
       if starts.size > 1 { lines.push(worst) }
     }
   }

@@ -92,6 +92,22 @@ test "the whole output agrees with the model, from drawn starts" (seed: u64) wit
   })
 }
 
+test "the whole output agrees with the model, with drawn nameplates" (seed: u64) with scenarios {
+  set_time_limit(120s)
+  var rng = random.new(seed)
+  var drawn = draw_run_with_start(edit rng)
+  if drawn.is_refused() { drawn = draw_run(edit rng) }
+  drawn.draw_nameplates(edit rng)
+  with_tool(() => {
+    scenarios.write_file("fleet", drawn.fleet_file())
+    scenarios.write_file("air", drawn.air_file())
+    result = run_command("fleet air {drawn.options()}")
+    expect result.exit_code == 0 and result.stderr == drawn.expected_warning()
+    expect result.stdout.lines().map(line => line.words().list().join(" "))
+      == drawn.expected_lines()
+  })
+}
+
 test "a line of spaces, or a blank row above the header, is skipped" with scenarios {
   (name, text) = each(("fleet", fleet_file), ("air", air_file))
   padded = each("{text}\n  \n", ",,\n{text}")

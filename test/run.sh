@@ -64,6 +64,26 @@ done
 "$PROGRAM" fleet.csv air.csv --start any --stats 2> stats-any > /dev/null
 test "$(cut -d ' ' -f 1 stats-any)" -lt $((2 * $(cut -d ' ' -f 1 stats-1G)))
 
+# With a different nameplate in every row, --kva changes no load, no named start and no count of
+# trajectories. Each figure is the most whole kVA that's within the load above it.
+awk '{ print $0 "," (NR == 1 ? "nameplate_kva" : int((NR + 8) / 10) "." (NR + 8) % 10) }' \
+  fleet.csv > plates.csv
+"$PROGRAM" plates.csv air.csv --start 11-14 --stats > plain 2> stats-plain
+"$PROGRAM" plates.csv air.csv --start 11-14 --stats --kva > kva 2> stats-kva
+cmp stats-plain stats-kva
+sed '/^  kVA /d; s/, nameplate .* kVA$//' kva | tr -s ' ' > without
+tr -s ' ' < plain | cmp without -
+test "$(grep -c '^  kVA ' kva)" = 60000
+awk '
+  /^T/ { tenths = substr($1, 2) + 10 }
+  /^(summer|spring|winter) / { split($0, load) }
+  /^  kVA / {
+    for (i = 2; i <= 6; i++) {
+      spare = tenths * load[i] - 10000 * $i
+      if (spare < 0 || spare >= 10000) exit 1
+    }
+  }' kva
+
 # A year repeats, and its two hot hours are its last and its first.
 awk 'BEGIN {
   print "hour,year"
