@@ -135,6 +135,7 @@ fn Fleet.add(edit self, row: Row, nameplate: Nameplate?) {
   // No transformer is rated by another's values, and the earlier ones keep theirs.
   claim @transformers.last() is some(added)
     and row.describes(added, @designs)
+    and identical(added.nameplate, nameplate)
     and identical(@designs[added.design], row.constants())
     and identical(@transformers, old @transformers + [added])
   claim every i, constants in old @designs {
@@ -160,8 +161,27 @@ spec fn Fleet.has_the_decoded_rows(self) -> Bool {
   }
 }
 
+// Each transformer has the nameplate that was decoded in its turn.
+spec fn Fleet.has_the_decoded_nameplates(self) -> Bool {
+  cells = csv.Reader.decode<NameplateCell>.calls
+  @transformers.size == cells.size and every i, transformer in @transformers {
+    cells[i].result is some(cell) and identical(transformer.nameplate, some(cell.nameplate_kva))
+  }
+}
+
 pub fn parse(text: Str, with_nameplates: Bool = false) -> Fleet {
   claim if succeeds { result.has_the_decoded_rows() }
+  claim if succeeds and with_nameplates { result.has_the_decoded_nameplates() }
+  claim if succeeds {
+    every transformer in result.transformers {
+      (transformer.nameplate is not none) == with_nameplates
+    }
+  }
+
+  // A nameplate is decoded from the same row as the rest of its transformer.
+  claim before csv.Reader.decode<NameplateCell>(at, _) {
+    last csv.Reader.decode<Row>(at) returned _
+  }
 
   cleared = sheet.clear_blank_rows(text)
   var reader = csv.named_reader(cleared, ',')

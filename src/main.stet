@@ -38,6 +38,13 @@ claim before print_tables(_, transformers, simulator) {
   }
 }
 
+// Every table shows kVA with --kva, and none does without it.
+claim before print_tables(_, transformers, _) {
+  any cli.read<Options>(_, _, _, _, _) returned options {
+    every transformer in transformers { (transformer.nameplate is not none) == options.kva }
+  }
+}
+
 claim before print_tables(study, _, simulator) {
   any cli.read<Options>(_, _, _, _, _) returned options {
     any profiles.parse returned weather {

@@ -152,6 +152,10 @@ fn kva_cell(nameplate: Nameplate, load: Load?) -> Text {
   if load is some(per_mille) { "{kva.at_load(nameplate, per_mille)}" } else { "none" }
 }
 
+spec fn Study.rows_per_profile(self, nameplate: Nameplate?) -> Int {
+  1 + (if nameplate is none { 0 } else { 1 }) + (if @starts.size > 1 { 1 } else { 0 })
+}
+
 // Each load is in the row that names its profile, and in the column that names its window. Under it
 // are its kVA if there's a nameplate, and then its worst start if there are several starts.
 spec fn Study.are_cells_of(
@@ -161,7 +165,7 @@ spec fn Study.are_cells_of(
   worst: [List<Size?>],
   rows: [List<Text>],
 ) -> Bool {
-  step = 1 + (if nameplate is none { 0 } else { 1 }) + (if @starts.size > 1 { 1 } else { 0 })
+  step = @rows_per_profile(nameplate)
   rows.size == step * loads.size + 1
     and loads.size == @profile_names.size
     and rows[0].size == @windows.size + 1
@@ -218,7 +222,21 @@ fn Study.cells(
   claim @are_cells_of(nameplate, loads, worst, result)
 
   var rows: List<List<Text>> = [["profile"] + @windows.map(window => "{window} h")]
+  spec step = @rows_per_profile(nameplate)
   for profile, name in @profile_names {
+    invariant rows.size == step * profile + 1
+    invariant every done in 0..profile {
+      shows_loads(rows[step * done + 1], @profile_names[done], loads[done])
+    }
+
+    invariant if nameplate is some(rating) {
+      every done in 0..profile { shows_kva(rows[step * done + 2], rating, loads[done]) }
+    }
+
+    invariant if @starts.size > 1 {
+      every done in 0..profile { @shows_starts(rows[step * done + step], worst[done]) }
+    }
+
     rows.push([name] + loads[profile].map(load_cell))
     if nameplate is some(rating) {
       rows.push(["  kVA"] + loads[profile].map(load => kva_cell(rating, load)))
