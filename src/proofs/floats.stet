@@ -19,7 +19,7 @@ pub proof fn sums_keep_order(low: F64, high: F64, more_low: F64, more_high: F64)
   claim at_most(low + more_low, high + more_high)
 
   if not high.is_nan() and not more_high.is_nan() {
-    adding_keeps_order(low, high, more_low)
+    adding_keeps_order(low, high, more_low)        // This raises the first term.
     adding_keeps_order(more_low, more_high, high)  // This raises the other term.
   }
 }
