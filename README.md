@@ -40,12 +40,32 @@ The output begins:
 
 Each load now passes from every chosen start. Under it is the start that sets it, or the first in the span's order if several do, and `-` if the load is the top of the range. Hours are those of the profiles' `hour` column and not the clock's: the example's hour 1 is its afternoon peak.
 
+For operators who work in kVA:
+
+    tmp/loadtables examples/transformers.csv examples/profiles.csv --kva
+
+The output begins:
+
+    Highest load in per mille of nameplate, searched from 0 to 3000, losing at most 180 h of life
+
+    T-101: class pole-25, hot-spot limit 180 °C, prior load 700, nameplate 25 kVA
+    profile        2 h   4 h   8 h  12 h  24 h
+    heat wave     1612  1419  1289  1248  1164
+      kVA           40    35    32    31    29
+    autumn storm  1833  1618  1464  1408  1321
+      kVA           45    40    36    35    33
+    ice storm     2036  1795  1627  1566  1478
+      kVA           50    44    40    39    36
+
+Each `kVA` figure is the nameplate times the load above it, divided by 1000. **It's rounded down, and not to the nearest,** so that it's never more than the load that passed: 1833 per mille is 45.825 kVA, and 46 kVA would fail. Under `none` it's `none`, and a `worst start` row comes after it. `prior_load`, `--min-load` and `--max-load` are still in per mille.
+
 | Option | Default | Meaning |
 |-|-|-|
 | `--windows` | `2,4,8,12,24` | Outage lengths, in whole hours from 2 to 24 |
 | `--start` | hour 1 | When the outage may begin: one hour (`15`), a span (`13-18`, or `22-3` round the file's end) or `any` |
 | `--allowance` | `180` | Hours of insulation life that one outage may cost |
 | `--min-load`, `--max-load` | `0`, `3000` | The searched range, in per mille |
+| `--kva` | | Shows each load in whole kVA too |
 | `--memory` | `64M` | The budget for remembered trajectories, at 1K each and 8K for the cache itself. Below `9K` it keeps none |
 | `--stats` | | Reports on standard error how many were simulated and reused |
 
@@ -65,6 +85,8 @@ The first is a CSV file with a row for each transformer, and all of these column
 | `oil_time_hours`, `winding_time_minutes` | The time constants |
 | `hot_spot_limit` | In °C |
 | `prior_load` | The load before the outage, in per mille |
+
+With `--kva` it also needs `nameplate_kva`, a number above 0 and at most 1000000, such as `25` or `37.5`. Without `--kva`, that column is ignored, whatever it holds.
 
 A prior load is always read as per mille, so 130% is written `1300`. One from 1 to 199 may have been meant as percent or per unit, and its table would then be too high. It's rated as written and the exit code is still 0, but one line goes to standard error, after the last table and before any `--stats` report:
 
@@ -91,6 +113,7 @@ The proofs start from the options, rows and profiles as they were parsed, and ta
 - More load is never cooler and never ages the insulation less, for any constants, temperatures and loads, with rounding included. So no load further up the range passes, `none` means that no load in it passes, and every load below a printed one passes too. **This supposes** that the library's `pow` and `exp` behave as the exact functions do on the numbers that they're given: a larger argument never gives less, no result is negative, and `exp` of a negative number is at most 1. That is only tested.
 - Supposing the same, no start gives a lower cell when it's chosen alone, the named start gives the same cell, and no earlier one does.
 - For one transformer and profile, a longer window never shows a higher load, whatever the starts.
+- With `--kva`, and only then, each load has a kVA figure under it, from the nameplate that was parsed from its transformer's own row. The figure is the largest whole number that's no more than that share of the nameplate, taking the nameplate as the decimal that a library gives for it. Under `none` it's `none`. What's proved above of the loads and named starts holds whatever the nameplates are.
 - A remembered trajectory is exactly what simulating that design, profile, prior load and load again would give. With several starts, it holds each hour's worst of them all. Two classes never share a design, even if their constants are equal.
 - Each parsed row becomes one transformer, with that row's id, class, constants, limit and prior load.
 - A run has one cache for all its starts, and its charge never exceeds `--memory`. The charge is 1K for each trajectory, and 8K once there are any.
@@ -102,5 +125,6 @@ The proofs start from the options, rows and profiles as they were parsed, and ta
 - That the charge covers the memory that the cache really takes. The bytes that it asks for are checked at their peak, for each budget from 9K to 78K, four from 1M to 4M, and the default. The built program's allocator is checked after each trajectory, for each budget from 1K to 140K with every length of outage from one start and from five, and for the default.
 - Turning the text of the files and options into values, the wording of the title and of each table's heading, and lining up the columns. The whole output is compared with the model's on drawn files, options and starts.
 - That the built program's `--start any` gives the lowest of its 24 separate runs and names the first start that does, under two budgets. That it simulates fewer than twice as many trajectories as one of those runs, on a fleet that nearly fills the budget. Its time was only measured by hand.
+- That `--kva` changes no load, no named start and nothing in `--stats`, by running the built program with and without it on 20,000 transformers. The kVA figures are also compared with whole-number arithmetic on the nameplates as the file writes them.
 - The warning's wording, its counts and the id that it names, which are compared with the model's too. That it leaves the exit code alone, and that a run that's refused or loses its output gives none.
 - That a bad file or option is refused, with its message and exit code, that a file that lacks any column is refused, that a mistyped heading never changes a transformer's values, that blank rows change nothing, and that a damaged file causes no panic.
