@@ -102,28 +102,55 @@ The second has a row for each hour, counted from 1, and a column of °C for each
 
 ## What's proved
 
-The proofs start from the options, rows and profiles as they were parsed, and take the program's own simulation as what "passes" means. They say nothing of a run that panics.
+A load "passes" if, in the program's own simulation, the hot-spot stays under its limit and the lost life fits the allowance, in every hour of the window. None of the proofs covers a run that panics, or these jobs, which are only tested:
 
-- A run that prints all its tables prints the title, and then one table for each transformer, in the file's order, and nothing else on standard output. Help and usage errors are outside this claim.
+- The thermal equations themselves.
+- Reading the files and options. The proofs start from the values that were read, so they wouldn't notice a row that was missed or a number that was misread.
+- What the title and each table's heading say, including the id and the nameplate, and lining up the cells in columns.
+
+### The loads
+
+- Each row that's read becomes one transformer, with that row's id, class, constants, limit and prior load.
+- Each cell is worked out from its own transformer, profile and window, with your starts, allowance and range.
+- A printed load is in the range, and passes from every chosen start. One per mille more fails from some start, unless the load is the top of the range.
+- A cell says `none` only if the bottom of the range fails from some start.
+- For one transformer and profile, a longer window never shows a higher load.
+
+### The starts
+
+- The starts are the hours that `--start` names, in its order, or hour 1 without it. An outage has its starting hour's air first, and then the next hour's.
+- No table is printed if a start isn't in the file, or if the longest window runs off the end of a file that isn't whole days. That no other start is refused is only tested.
+- With several starts, the hour under a load is the first in the span from which one per mille more fails. Under `none`, it's the first from which the bottom of the range fails. The top of the range has `-`, and nothing else does.
+
+### The kVA
+
+- With `--kva`, and only then, each load has a kVA figure under it, and `none` has `none`.
+- The figure is the nameplate in the transformer's own row, times the load, divided by 1000 and rounded down. That's exact for the nameplate as it's kept, which is to about 16 digits.
+- The other rules here hold with or without `--kva`.
+
+### The memory
+
+- A remembered trajectory is exactly what simulating it again would give. Two classes never share one, even if their constants are equal.
+- One budget covers the whole run, and what's charged to it never exceeds `--memory`. The charge is 1K for each trajectory, and 8K once there are any. That this covers the memory really used is only tested.
+
+### The output
+
+- A finished run prints the title, and then a table for each transformer, in the order they were read. Nothing else goes to standard output.
 - A finished run warns if, and only if, some prior load is from 1 to 199. It warns once, after the last table and before any `--stats` report.
-- Each cell was searched with its own transformer's constants, limit and prior load, its row's profile, its column's window, and the planner's starts, allowance and range. This stops at the grid of cells that a library lines up in columns.
-- The starts are the hours that `--start` names, in its order, or hour 1 without it. An outage from each has that hour's air first, and then the next hour's. No table is printed unless they're in the file, and it either lasts whole days or has room for the longest window from each. That the command refuses no other start is only tested.
-- Each cell's load is in the range and passes both tests, from every chosen start and in every simulated hour of its window. One per mille more fails from some start, unless the load is the top of the range. A cell says `none` only if the bottom of the range fails from some start.
-- With several starts, the hour under a cell is the first in the span from which one per mille more fails, or under `none`, from which the bottom of the range does. It's `-` just when the load is the top of the range.
-- More load is never cooler and never ages the insulation less, for any constants, temperatures and loads, with rounding included. So no load further up the range passes, `none` means that no load in it passes, and every load below a printed one passes too. **This supposes** that the library's `pow` and `exp` behave as the exact functions do on the numbers that they're given: a larger argument never gives less, no result is negative, and `exp` of a negative number is at most 1. That is only tested.
-- Supposing the same, no start gives a lower cell when it's chosen alone, the named start gives the same cell, and no earlier one does.
-- For one transformer and profile, a longer window never shows a higher load, whatever the starts.
-- With `--kva`, and only then, each load has a kVA figure under it, from the nameplate that was parsed from its transformer's own row. The figure is the largest whole number that's no more than that share of the nameplate, taking the nameplate as the decimal that a library gives for it. Under `none` it's `none`. What's proved above of the loads and named starts holds whatever the nameplates are.
-- A remembered trajectory is exactly what simulating that design, profile, prior load and load again would give. With several starts, it holds each hour's worst of them all. Two classes never share a design, even if their constants are equal.
-- Each parsed row becomes one transformer, with that row's id, class, constants, limit and prior load.
-- A run has one cache for all its starts, and its charge never exceeds `--memory`. The charge is 1K for each trajectory, and 8K once there are any.
+
+### With one assumption
+
+**These suppose** that the library's `pow` and `exp` behave as the exact functions do: a larger argument never gives less, no result is negative, and `exp` of a negative number is at most 1. That is only tested.
+
+- More load is never cooler, and never ages the insulation less, even with rounding. So every load below a printed one passes, and none above it in the range does. `none` means that no load in the range passes.
+- With several starts, a cell is the lowest that those starts give one at a time. The hour under it is the first in the span that gives that cell.
 
 ## What's only tested
 
 - The thermal equations, against a separate closed-form model and the guide's aging table.
 - What's supposed of `pow` and `exp`, on generated values of any size that the files allow. The search is also compared with a scan of every load, on drawn ranges, constants and temperatures.
 - That the charge covers the memory that the cache really takes. The bytes that it asks for are checked at their peak, for each budget from 9K to 78K, four from 1M to 4M, and the default. The built program's allocator is checked after each trajectory, for each budget from 1K to 140K with every length of outage from one start and from five, and for the default.
-- Turning the text of the files and options into values, the wording of the title and of each table's heading, and lining up the columns. The whole output is compared with the model's on drawn files, options and starts.
+- Reading the files and options, what the title and each table's heading say, and lining up the columns. The whole output is compared with the model's on drawn files, options and starts.
 - That the built program's `--start any` gives the lowest of its 24 separate runs and names the first start that does, under two budgets. That it simulates fewer than twice as many trajectories as one of those runs, on a fleet that nearly fills the budget. Its time was only measured by hand.
 - That `--kva` changes no load, no named start and nothing in `--stats`, by running the built program with and without it on 20,000 transformers. The kVA figures are also compared with whole-number arithmetic on the nameplates as the file writes them.
 - The warning's wording, its counts and the id that it names, which are compared with the model's too. That it leaves the exit code alone, and that a run that's refused or loses its output gives none.
