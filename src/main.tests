@@ -669,3 +669,16 @@ test "--kva refuses a missing, blank or bad nameplate" with scenarios {
   expect rate_with_nameplates("{t101},0", "--kva")
     == refusal("fleet: nameplate_kva: must be a number above 0 and at most 1000000, on line 2")
 }
+
+fn with_oil_time(hours: Str) -> Text { t101.replace(",3,5,", ",{hours},5,") }
+
+test "an oil time constant above 24 h is refused" with scenarios {
+  row = with_oil_time(each("180", "24.000001"))
+  expect rate_in(row, "heat wave", [from_peak], "--windows 2")
+    == refusal("fleet: oil_time_hours: must be at most 24 hours, on line 2")
+}
+
+test "an oil time constant of exactly 24 h is rated" with scenarios {
+  expect rate_in(with_oil_time("24"), "heat wave", [from_peak], "--windows 2")
+    == CommandResult { stdout: "{title}\n\n{t101_heading}\nprofile     2 h\nheat wave  1999\n" }
+}
