@@ -15,6 +15,9 @@ const aging_constant = 15_000.0
 pub type Positive = F64 where 0.0 < it <= F64.max_value(), "must be a number above 0"
 pub type Celsius = F64 where -273.0 < it <= F64.max_value(), "must be a temperature above -273"
 
+// No distribution transformer's oil is slower, so a larger number is likely to be in minutes.
+pub type OilHours = Positive where it <= 24.0, "must be at most 24 hours"
+
 // A transformer's thermal constants.
 pub data Constants {
   top_oil_rise: Positive,   // kelvins over ambient, at nameplate
@@ -22,7 +25,7 @@ pub data Constants {
   loss_ratio: Positive,     // the load loss at nameplate, divided by the no-load loss
   oil_exponent: Positive,
   winding_exponent: Positive,
-  oil_time_hours: Positive,
+  oil_time_hours: OilHours,
   winding_time_minutes: Positive,
 }
 
