@@ -20,6 +20,7 @@ The cost is a figure 1 kVA below the ticket's in up to about half of the cells. 
 9. A kVA figure is never more than the load above it. It's the nameplate times that load, divided by 1000 and rounded down to a whole number, and `none` under `none`.
 10. `--kva` never changes a per-mille load or a named start.
 11. A transformer's kVA come from the nameplate in its own row.
+12. No table rests on an oil time constant above 24 h.
 
 ## Other rules
 - The thermal model is the top-oil and hot-spot equations of IEEE C57.91, clause 7, with that guide's aging curve for paper that ages normally at 110 °C.

@@ -82,7 +82,7 @@ The first is a CSV file with a row for each transformer, and all of these column
 | `hot_spot_rise` | The hot-spot's rise over **top oil** at nameplate, in °C |
 | `loss_ratio` | Load loss at nameplate, divided by no-load loss |
 | `oil_exponent`, `winding_exponent` | The guide's n and m, which are 0.8 for a self-cooled unit |
-| `oil_time_hours`, `winding_time_minutes` | The time constants |
+| `oil_time_hours`, `winding_time_minutes` | The time constants. The oil's is at most 24 |
 | `hot_spot_limit` | In °C |
 | `prior_load` | The load before the outage, in per mille |
 

@@ -2,7 +2,7 @@
 import csv
 import ./kva { Nameplate }
 import ./sheet
-import ./thermal { Celsius, Constants, Load, Positive }
+import ./thermal { Celsius, Constants, Load, OilHours, Positive }
 
 type Name = Text where not it.is_blank(), "can't be blank"
 
@@ -14,7 +14,7 @@ data Row {
   loss_ratio: Positive,
   oil_exponent: Positive,
   winding_exponent: Positive,
-  oil_time_hours: Positive,
+  oil_time_hours: OilHours,
   winding_time_minutes: Positive,
   hot_spot_limit: Celsius,
   prior_load: Load,
