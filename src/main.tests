@@ -682,3 +682,31 @@ test "an oil time constant of exactly 24 h is rated" with scenarios {
   expect rate_in(with_oil_time("24"), "heat wave", [from_peak], "--windows 2")
     == CommandResult { stdout: "{title}\n\n{t101_heading}\nprofile     2 h\nheat wave  1999\n" }
 }
+
+fn rate_t101_in(air: Str) -> CommandResult {
+  var result = CommandResult {}
+  with_tool(() => {
+    scenarios.write_file("fleet", "{fleet_header}\n{t101}\n")
+    scenarios.write_file("air", air)
+    result = run_command("fleet air --windows 2")
+  })
+
+  result
+}
+
+test "air below -90 °C is refused, even in an hour that no outage reaches" with scenarios {
+  expect rate_t101_in("hour,heat wave\n1,41\n2,-99\n")
+    == refusal("air: heat wave: must be at least -90 °C, on line 3")
+  expect rate_t101_in("hour,heat wave,polar\n1,41,-60\n2,41,-60\n3,41,-90.1\n")
+    == refusal("air: polar: must be at least -90 °C, on line 4")
+}
+
+test "air at exactly -90 °C is rated" with scenarios {
+  expect rate_t101_in("hour,polar\n1,-90\n2,-90\n")
+    == CommandResult { stdout: "{title}\n\n{t101_heading}\nprofile   2 h\npolar    2731\n" }
+}
+
+test "a hot-spot limit may be below -90 °C" with scenarios {
+  expect rate_in("A,{pole_cells},-272,700", "heat wave", [from_peak], "--windows 2").stdout
+    .ends_with("hot-spot limit -272 °C, prior load 700\nprofile     2 h\nheat wave  none\n")
+}
