@@ -2,9 +2,9 @@
 import csv
 import ./rating { Window }
 import ./sheet
-import ./thermal { Celsius }
+import ./thermal { AirCelsius, Celsius }
 
-pub data Profile { name: Text, ambient: List<Celsius> }
+pub data Profile { name: Text, ambient: List<AirCelsius> }
 
 pub type ProfileError =
   | bad_header

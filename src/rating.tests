@@ -49,7 +49,7 @@ fn simulator_for(unit: Unit, air: [F64], budget: Size, starts: StartCount = 1) -
     winding_time_minutes: unit.winding_time_minutes,
   }
 
-  Simulator.new([constants], [air.map(celsius => Celsius(celsius))], budget, starts)
+  Simulator.new([constants], [air.map(celsius => thermal.AirCelsius(celsius))], budget, starts)
 }
 
 type Allowance = Int where 1 <= it <= 2000

@@ -1,5 +1,5 @@
 // Transformers and weather for the tests.
-import ./thermal { Celsius, Constants }
+import ./thermal { AirCelsius, Constants }
 
 // At nameplate in air at 30 °C, its hot-spot is at 110 °C.
 pub const pole = Constants {
@@ -12,7 +12,9 @@ pub const pole = Constants {
   winding_time_minutes: 5.0,
 }
 
-pub fn steady_air(celsius: Celsius, hours: Size) -> List<Celsius> { List.filled(hours, celsius) }
+pub fn steady_air(celsius: AirCelsius, hours: Size) -> List<AirCelsius> {
+  List.filled(hours, celsius)
+}
 
 pub const fleet_header = "id,class,top_oil_rise,hot_spot_rise,loss_ratio,oil_exponent,"
   + "winding_exponent,oil_time_hours,winding_time_minutes,hot_spot_limit,prior_load"

@@ -1,13 +1,13 @@
 // Simulates outages, and remembers their trajectories within a memory budget.
 import lru
 import ./thermal {
-  Celsius, Constants, Load, StartCount, Trajectory, simulate_outage, simulate_worst,
+  AirCelsius, Constants, Load, StartCount, Trajectory, simulate_outage, simulate_worst,
 }
 
 pub const longest_outage_hours = 24
 
 // The air's temperature in each hour, from the first start to the end of the last start's outage.
-pub type Ambient = List<Celsius>
+pub type Ambient = List<AirCelsius>
 
 // What a remembered trajectory is charged. Its hours take up to 384 bytes, and its place in the
 // cache's tables about 160, or three times that at the moment when those tables double.

@@ -1,7 +1,7 @@
 // The hours at which an outage may begin, and the air that it meets from there.
 import ./rating { Window }
 import ./simulator { Ambient }
-import ./thermal { Celsius }
+import ./thermal { AirCelsius }
 
 const hours_in_a_day = 24
 
@@ -108,9 +108,9 @@ pub fn Choice.starts_in(self, file_hours: FileHour, longest: Window) -> Starts {
 // An outage from each start has that hour's air in its first hour, then the next hour's, and so on.
 pub spec fn is_air_for(
   starts: [FileHour],
-  profile: [Celsius],
+  profile: [AirCelsius],
   longest: Int,
-  air: [Celsius],
+  air: [AirCelsius],
 ) -> Bool {
   profile.size > 0 and air.size == starts.size - 1 + longest and every later, start in starts {
     every hour in 0..longest {
@@ -121,7 +121,7 @@ pub spec fn is_air_for(
 
 // The air from the first start to the end of the last one's outage. After a profile's last hour
 // comes its first.
-pub fn air_for(starts: Starts, profile: [Celsius], longest: Window) -> Ambient {
+pub fn air_for(starts: Starts, profile: [AirCelsius], longest: Window) -> Ambient {
   claim if are_in_a_row(starts, profile.size) { is_air_for(starts, profile, longest, result) }
 
   List.filled_by(starts.size - 1 + longest, hour => profile[(starts[0] - 1 + hour) % profile.size])

@@ -23,7 +23,7 @@ test "only whole days repeat, so in others the window has to fit from every star
 }
 
 test "the air runs on from the first start, round the profile as often as it takes" {
-  day: List<Celsius> = List.filled_by(24, hour => F64(hour + 1))
+  day: List<AirCelsius> = List.filled_by(24, hour => F64(hour + 1))
   expect air_for([23, 24, 1], day, 2) == [23.0, 24.0, 1.0, 2.0]
   expect air_for(starts_of("24-23", 24, 24), day, 24) == [day[23]] + day + day[..22]
 }

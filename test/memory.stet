@@ -4,7 +4,7 @@ import runtime
 import tasks
 import /src/options { default_budget }
 import /src/simulator { Outage, Simulator, longest_outage_hours, reserved_bytes, trajectory_bytes }
-import /src/thermal { Celsius, Constants, StartCount }
+import /src/thermal { AirCelsius, Constants, StartCount }
 
 const pole = Constants {
   top_oil_rise: 55.0,
@@ -20,7 +20,7 @@ const pole = Constants {
 fn peak_memory(budget: Size, hours: Size, starts: StartCount = 1) -> Int {
   limit = 1 << 30
   tasks.isolated(limits: tasks.Limits { memory: limit }, () => {
-    air: List<Celsius> = List.filled(starts - 1 + hours, 30.0)
+    air: List<AirCelsius> = List.filled(starts - 1 + hours, 30.0)
     var simulator = Simulator.new([pole], [air], budget, starts), peak = 0
     for load in 0..3 * budget / trajectory_bytes + 3 {
       _ = simulator.trajectory(Outage { design: 0, profile: 0, prior_load: 1000 }, load)
