@@ -20,7 +20,7 @@ The cost is a figure 1 kVA below the ticket's in up to about half of the cells. 
 9. A kVA figure is never more than the load above it. It's the nameplate times that load, divided by 1000 and rounded down to a whole number, and `none` under `none`.
 10. `--kva` never changes a per-mille load or a named start.
 11. A transformer's kVA come from the nameplate in its own row.
-12. No table rests on an oil time constant above 24 h.
+12. No table rests on an oil time constant above 24 h, or on air below -90 °C.
 
 ## Other rules
 - The thermal model is the top-oil and hot-spot equations of IEEE C57.91, clause 7, with that guide's aging curve for paper that ages normally at 110 °C.
@@ -38,7 +38,7 @@ The cost is a figure 1 kVA below the ticket's in up to about half of the cells. 
 - Transformers of one class may have different constants. Each is rated by its own, and only those whose constants agree share trajectories.
 - Transformers and profiles are printed in their files' order, and windows from the shortest, once each.
 - Ids and profile names can't repeat or be blank, a class can't be blank, and each file needs at least one transformer or profile. Names are compared exactly, apart from the spaces around them.
-- Thermal constants and the allowance must be above 0, temperatures above -273 °C, and loads whole numbers from 0.
+- Thermal constants and the allowance must be above 0, hot-spot limits above -273 °C, and loads whole numbers from 0.
 - A nameplate is written as the other numbers are, so `2.5e1` is 25, and is kept to about 16 digits. Its kVA are worked out exactly from the number in the table's heading. They can be 0, or less than `--min-load` comes to.
 - Nameplates play no part in the design, so transformers that differ only in them share trajectories.
 - Blank rows are skipped, whatever their width, even above the header. In the transformers' file, a heading's case doesn't matter and unknown columns are ignored, though their headings can't repeat either.

@@ -94,7 +94,7 @@ A prior load is always read as per mille, so 130% is written `1300`. One from 1 
 
 **A value in the wrong unit goes unnoticed if it's 200 or more,** as `210` meant as percent would. A run that's refused, or that loses its output, gives no warning.
 
-The second has a row for each hour, counted from 1, and a column of °C for each profile. It has to last as long as the longest window. If it lasts a whole number of days, it repeats, so that its first hour follows its last. Otherwise the longest window has to fit in it from every chosen start.
+The second has a row for each hour, counted from 1, and a column of °C for each profile. Air below -90 °C is refused in any hour, since it's likely to mark a missing reading. The file has to last as long as the longest window. If it lasts a whole number of days, it repeats, so that its first hour follows its last. Otherwise the longest window has to fit in it from every chosen start.
 
     hour,heat wave,autumn storm,ice storm
     1,41,19,-3

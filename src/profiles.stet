@@ -2,7 +2,7 @@
 import csv
 import ./rating { Window }
 import ./sheet
-import ./thermal { AirCelsius, Celsius }
+import ./thermal { AirCelsius }
 
 pub data Profile { name: Text, ambient: List<AirCelsius> }
 
@@ -10,6 +10,7 @@ pub type ProfileError =
   | bad_header
   | wrong_hour(expected: Int, line: Int)
   | bad_temperature(profile: Text, line: Int)
+  | too_cold(profile: Text, line: Int)
   | too_short(hours: Int, window: Int)
 
 pub ProfileError is Shown {
@@ -19,13 +20,18 @@ pub ProfileError is Shown {
       :wrong_hour(expected, line) => "hour: must be {expected}, on line {line}"
       :bad_temperature(profile, line) =>
         "{profile}: must be a temperature above -273, on line {line}"
+      :too_cold(profile, line) => "{profile}: must be at least -90 °C, on line {line}"
       :too_short(hours, window) =>
         "the profiles last {hours} h, which is less than the {window} h window"
     }
   }
 }
 
-fn parse_temperature(cell: Str) -> Celsius? { Celsius.of(try cell.trim().to_float()) }
+fn parse_air(cell: Str, profile: Str, line: Int) -> AirCelsius {
+  number = cell.trim().to_float() else fail ProfileError.bad_temperature(profile, line)
+  if number < -90.0 { fail ProfileError.too_cold(profile, line) }
+  AirCelsius.of(number) else fail ProfileError.bad_temperature(profile, line)
+}
 
 // Returns at least one profile. They all have the file's hours, which the longest window fits in.
 pub fn parse(text: Str, longest: Window) -> List<Profile> {
@@ -46,9 +52,7 @@ pub fn parse(text: Str, longest: Window) -> List<Profile> {
     hours += 1
     if reader.row[0].trim().to_int() != hours { fail ProfileError.wrong_hour(hours, reader.line) }
     for column, edit profile in profiles {
-      celsius = parse_temperature(reader.row[column + 1])
-        else fail ProfileError.bad_temperature(profile.name, reader.line)
-      profile.ambient.push(celsius)
+      profile.ambient.push(parse_air(reader.row[column + 1], profile.name, reader.line))
     }
   }
 

@@ -32,7 +32,12 @@ test "a missing, repeated or unsorted hour is refused" {
 }
 
 test "a temperature has to be a real one" {
-  bad = each("", "warm", "nan", "inf", "-273")
+  bad = each("", "warm", "nan", "inf")
   expect problem_in("hour,a,b\n1,30,30\n2,30,{bad}\n")
     == "b: must be a temperature above -273, on line 3"
+}
+
+test "air below -90 °C is told that limit, however far below it is" {
+  cold = each("-90.000001", "-99.9", "-273", "-999")
+  expect problem_in("hour,a,b\n1,30,30\n2,30,{cold}\n") == "b: must be at least -90 °C, on line 3"
 }
