@@ -710,3 +710,52 @@ test "a hot-spot limit may be below -90 °C" with scenarios {
   expect rate_in("A,{pole_cells},-272,700", "heat wave", [from_peak], "--windows 2").stdout
     .ends_with("hot-spot limit -272 °C, prior load 700\nprofile     2 h\nheat wave  none\n")
 }
+
+fn joined_rows(line: Int) -> CommandResult {
+  refusal("fleet: a quotation mark may have joined rows into one, which begins on line {line}")
+}
+
+test "ditto marks for the class are refused" with scenarios {
+  rows = "{t101}\nB,\",55,25,4,0.8,0.8,3,5,160,1100\nC,\",55,25,4,0.8,0.8,3,5,180,700"
+  expect rate_in(rows, "heat wave", [from_peak], "--windows 2") == joined_rows(3)
+}
+
+test "ditto marks in unused columns are refused" with scenarios {
+  rows = """
+    {t101},F7,Elm,rusty
+    B,{pole_cells},180,700,",","
+    C,{pole_cells},160,1100,",","
+    """
+  header = "{fleet_header},feeder,street,notes"
+  expect rate_in(rows, "heat wave", [from_peak], "--windows 2", header) == joined_rows(3)
+}
+
+test "a note may have line breaks, commas and quotation marks" with scenarios {
+  rows = """
+    A,pole-25,55,25,4,0.8,0.8,24,5,180,700,"rusty\nsee 1,2,3,4,5,6,7,8,9,10,11"
+    B,{pole_cells},160,1100,"1,2,3,4,5,6,7,8,9,10,11,12,13"
+    C,{pole_cells},180,700,"\"\""
+    """
+  (air, header) = ([List.filled(2, 41), List.filled(2, -90)], "{fleet_header},notes")
+  expect rate_in(rows, "heat\u{a0}wave,polar", air, "--windows 2", header) == CommandResult {
+    stdout: """
+      {title}
+
+      A: class pole-25, hot-spot limit 180 °C, prior load 700
+      profile     2 h
+      heat\u{a0}wave  1999
+      polar      3000
+
+      B: class pole-25, hot-spot limit 160 °C, prior load 1100
+      profile     2 h
+      heat\u{a0}wave  1421
+      polar      2573
+
+      C: class pole-25, hot-spot limit 180 °C, prior load 700
+      profile     2 h
+      heat\u{a0}wave  1612
+      polar      2731
+
+      """,
+  }
+}
