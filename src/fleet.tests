@@ -1,3 +1,4 @@
+import random
 import ./samples { fleet_header, pole }
 
 const pole_cells = "55,25,4,0.8,0.8,3,5"
@@ -148,4 +149,52 @@ test "a mistake in the nameplates is reported with its place" {
     == "nameplate_kva: must be a number above 0 and at most 1000000, on line 2"
   expect problem_in(file_with_nameplates("kva", ["25"]), with_nameplates: true)
     == "nameplate_kva: there's no column with this name, and --kva needs one"
+}
+
+const notes: List<Str> = ["F7", "", `""`, `""""`, `"Elm St, north"`]
+const stray_quotes: List<Str> = [`"`, `"`, `"`, `"rusty`, `5"`]
+
+// Each line has a whole row, and the nth has its own id, oil, limit and prior load, made from n.
+// Stray quotation marks come down `marked` columns, as ditto marks do.
+fn draw_lines(edit rng: random.Rng, units: Int, marked: Size) -> List<Text> {
+  known = csv.column_names<Row>()
+  var columns = copy known
+  for note in 0..rng.below(4) { columns.insert(rng.below(columns.size + 1), "note {note}") }
+  strays = List.filled_by(marked, _ => rng.below(columns.size))
+
+  var lines: List<Text> = [columns.join(",")]
+  for n in 1..=units {
+    row = "T{n},pole,55,25,4,0.8,0.8,{n},5,{140 + n},{700 + n}"
+    values = row.split(',').list()
+    var cells: List<Text> = columns.map(column => {
+      if known.find(column) is some(at) { values[at] } else { notes[rng.below(notes.size)] }
+    })
+
+    if rng.below(3) > 0 {
+      for column in strays { cells[column] = stray_quotes[rng.below(stray_quotes.size)] }
+    }
+
+    lines.push(cells.join(","))
+  }
+
+  lines
+}
+
+test "each line gives its own transformer, or the file is refused" (seed: u64) {
+  var rng = random.new(seed)
+  for _ in 0..100 {
+    (units, marked) = (2 + rng.below(4), rng.below(4))
+    text = draw_lines(edit rng, units, marked).join(["\n", "\r\n", "\n\n"][rng.below(3)])
+    fleet = parse(text) catch _ {
+      expect marked > 0
+      continue
+    }
+
+    expect fleet.transformers.size == units
+    for position, transformer in fleet.transformers {
+      n = position + 1
+      expect transformer.id == "T{n}" and fleet.designs[transformer.design].oil_time_hours == F64(n)
+      expect transformer.hot_spot_limit == F64(140 + n) and transformer.prior_load == 700 + n
+    }
+  }
 }
