@@ -21,6 +21,7 @@ The cost is a figure 1 kVA below the ticket's in up to about half of the cells. 
 10. `--kva` never changes a per-mille load or a named start.
 11. A transformer's kVA come from the nameplate in its own row.
 12. No table rests on an oil time constant above 24 h, or on air below -90 °C.
+13. In a file with a whole row on every line, each transformer gets its own table from its own line, or the run is refused.
 
 ## Other rules
 - The thermal model is the top-oil and hot-spot equations of IEEE C57.91, clause 7, with that guide's aging curve for paper that ages normally at 110 °C.
@@ -42,6 +43,7 @@ The cost is a figure 1 kVA below the ticket's in up to about half of the cells. 
 - A nameplate is written as the other numbers are, so `2.5e1` is 25, and is kept to about 16 digits. Its kVA are worked out exactly from the number in the table's heading. They can be 0, or less than `--min-load` comes to.
 - Nameplates play no part in the design, so transformers that differ only in them share trajectories.
 - Blank rows are skipped, whatever their width, even above the header. In the transformers' file, a heading's case doesn't matter and unknown columns are ignored, though their headings can't repeat either.
+- The header of the transformers' file is checked for joined lines too, and its columns are counted as CSV reads them. A blank row isn't checked, and nor are the profiles.
 - A profile's hours that no outage reaches are checked, and not used.
 - The memory budget covers the remembered trajectories and their bookkeeping. It leaves out the input files, the program itself and the table that it's working on.
 - With several starts, a trajectory holds each hour's worst of them all. It's charged once, and `--stats` counts it once. Trying the starts one by one to name the worst isn't counted or remembered.

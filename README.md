@@ -88,6 +88,8 @@ The first is a CSV file with a row for each transformer, and all of these column
 
 With `--kva` it also needs `nameplate_kva`, a number above 0 and at most 1000000, such as `25` or `37.5`. Without `--kva`, that column is ignored, whatever it holds.
 
+Ditto marks aren't understood. To CSV, all that lies between two `"` is one cell, which would run two transformers together. So a row that runs over several lines is refused if two of them each have enough commas for a whole row, counting those in quotes. Other line breaks in quotes, as in a two-line note, are accepted.
+
 A prior load is always read as per mille, so 130% is written `1300`. One from 1 to 199 may have been meant as percent or per unit, and its table would then be too high. It's rated as written and the exit code is still 0, but one line goes to standard error, after the last table and before any `--stats` report:
 
     loadtables: warning: prior_load is in per mille, and is from 1 to 199 for 2 of 4 transformers, first B

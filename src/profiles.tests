@@ -41,3 +41,7 @@ test "air below -90 °C is told that limit, however far below it is" {
   cold = each("-90.000001", "-99.9", "-273", "-999")
   expect problem_in("hour,a,b\n1,30,30\n2,30,{cold}\n") == "b: must be at least -90 °C, on line 3"
 }
+
+test "a name may have lines with any number of commas" {
+  expect parse("hour,\"hot,\ndry, still\"\n1,30\n2,30\n", longest: 2)[0].name == "hot,\ndry, still"
+}
