@@ -759,3 +759,36 @@ test "a note may have line breaks, commas and quotation marks" with scenarios {
       """,
   }
 }
+
+test "a second --start is refused" with scenarios {
+  expect rate_in(t101, "heat wave", [from_peak], "--windows 2 --start 1-2 --start 15")
+    == refusal("--start was given twice (see --help)")
+}
+
+test "no option's value can be given twice, even if it's the same" with scenarios {
+  (name, value) = each(
+    ("--windows", "2"),
+    ("--start", "1"),
+    ("--allowance", "180"),
+    ("--min-load", "0"),
+    ("--max-load", "3000"),
+    ("--memory", "64M"),
+  )
+  expect rate_in(
+    t101,
+    "heat wave",
+    [from_peak],
+    "{name} {value} --kva {name}{each(" ", "=")}{value}",
+  ) == refusal("{name} was given twice (see --help)")
+}
+
+test "repeating --kva or --stats changes nothing" with scenarios {
+  var once = CommandResult {}, twice = CommandResult {}
+  with_tool(() => {
+    scenarios.write_file("fleet", "{kva_header}\n{t101},25\n")
+    once = run_command("fleet air --windows 2 --kva --stats")
+    twice = run_command("fleet air --windows 2 --kva --stats {each("--kva", "--stats")}")
+  })
+
+  expect once.exit_code == 0 and twice == once
+}
