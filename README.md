@@ -69,6 +69,8 @@ Each `kVA` figure is the nameplate times the load above it, divided by 1000. **I
 | `--memory` | `64M` | The budget for remembered trajectories, at 1K each and 8K for the cache itself. Below `9K` it keeps none |
 | `--stats` | | Reports on standard error how many were simulated and reused |
 
+An option that takes a value is refused if it's given twice, even with the same value. Repeating `--kva` or `--stats` does no harm.
+
 It exits with 2 for a bad option or file, before it prints any table, and with 3 if output was lost, or 141 if its reader closed the pipe.
 
 ## The files
