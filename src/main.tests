@@ -1,4 +1,5 @@
 // These tests run the real main on a simulated machine.
+import csv
 import random
 import server/scenarios { CommandResult, run_command, start_command }
 import ./drawn { draw_run, draw_run_with_start }
@@ -791,4 +792,15 @@ test "repeating --kva or --stats changes nothing" with scenarios {
   })
 
   expect once.exit_code == 0 and twice == once
+}
+
+test "a profile's name that would be blank as an id is refused" with scenarios {
+  name = each("  ", "\u{a0}", " \u{a0}\t", "\u{2003}", "\u{3000}", "\u{200b}", "\u{feff}")
+  expect fleet.parse("{fleet_header}\n{name},{pole_cells},180,700") fails csv.RecordError {
+    column: "id",
+    ..,
+  }
+
+  expect rate_t101_in("hour,{name}\n1,41\n2,41\n")
+    == refusal("air: the header must be `hour`, and then a name for each profile")
 }

@@ -45,3 +45,8 @@ test "air below -90 °C is told that limit, however far below it is" {
 test "a name may have lines with any number of commas" {
   expect parse("hour,\"hot,\ndry, still\"\n1,30\n2,30\n", longest: 2)[0].name == "hot,\ndry, still"
 }
+
+test "a no-break space is kept in a name that isn't blank" {
+  name = each("heat\u{a0}wave", "\u{a0}ice\u{a0}")
+  expect parse("hour, {name} \n1,30\n2,30\n", longest: 2)[0].name == name
+}
