@@ -38,7 +38,7 @@ The cost is a figure 1 kVA below the ticket's in up to about half of the cells. 
 - The allowance defaults to 180 hours, which is 0.1% of the guide's normal life, and the searched range to 0 to 3000 per mille.
 - Transformers of one class may have different constants. Each is rated by its own, and only those whose constants agree share trajectories.
 - Transformers and profiles are printed in their files' order, and windows from the shortest, once each.
-- Ids and profile names can't repeat or be blank, a class can't be blank, and each file needs at least one transformer or profile. Names are compared exactly, apart from the spaces around them.
+- Ids and profile names can't repeat or be blank, a class can't be blank, and each file needs at least one transformer or profile. A name is blank if it has only Unicode's spaces and zero-width characters, such as U+00A0 and U+200B. Names are compared exactly, apart from the plain spaces around them.
 - Thermal constants and the allowance must be above 0, hot-spot limits above -273 °C, and loads whole numbers from 0.
 - A nameplate is written as the other numbers are, so `2.5e1` is 25, and is kept to about 16 digits. Its kVA are worked out exactly from the number in the table's heading. They can be 0, or less than `--min-load` comes to.
 - Nameplates play no part in the design, so transformers that differ only in them share trajectories.

@@ -43,7 +43,7 @@ pub fn parse(text: Str, longest: Window) -> List<Profile> {
   var reader = csv.named_reader(cleared, ',')
   reader.rename_columns(name => name.trim())
   [first, _, ..] = reader.names else fail ProfileError.bad_header
-  if first.lower_ascii() != "hour" or reader.names.any(name => name.is_empty()) {
+  if first.lower_ascii() != "hour" or reader.names.any(name => name.is_blank()) {
     fail ProfileError.bad_header
   }
 
