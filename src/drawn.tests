@@ -104,6 +104,25 @@ pub fn Run.draw_nameplates(edit self, edit rng: Rng) {
   @shows_kva = true
 }
 
+// Puts one oil time constant and one hour's air on their limits, or a little to either side.
+pub fn Run.draw_near_limits(edit self, edit rng: Rng) {
+  edit unit = @transformers[rng.below(@transformers.size)].unit
+  unit.oil_time_hours = 24.0 + [0.0, draw(edit rng, -1.0, 1.0)][rng.below(2)]
+  edit air = @profiles[rng.below(@profiles.size)].air
+  air[rng.below(air.size)] = -90.0 + [0.0, draw(edit rng, -1.0, 1.0)][rng.below(2)]
+}
+
+// All that goes to standard error, if a value is past its limit.
+pub fn Run.expected_refusal(self) -> Text? {
+  if @transformers.find_where(transformer => transformer.unit.oil_time_hours > 24.0) is some(row) {
+    return "loadtables: fleet: oil_time_hours: must be at most 24 hours, on line {row + 2}\n"
+  }
+
+  profile = try @profiles.first_where(column => column.air.any(celsius => celsius < -90.0))
+  hour = try profile.air.find_where(celsius => celsius < -90.0)
+  "loadtables: air: {profile.name}: must be at least -90 °C, on line {hour + 2}\n"
+}
+
 fn Run.longest(self) -> Int { @windows.max() else panic("there's a window") }
 
 fn Run.hours(self) -> Int { @profiles[0].air.size }

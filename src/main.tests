@@ -109,6 +109,25 @@ test "the whole output agrees with the model, with drawn nameplates" (seed: u64)
   })
 }
 
+test "the whole output agrees with the model, near the limits on oil and air" (seed: u64)
+    with scenarios {
+  var rng = random.new(seed)
+  var drawn = draw_run(edit rng)
+  drawn.draw_near_limits(edit rng)
+  with_tool(() => {
+    scenarios.write_file("fleet", drawn.fleet_file())
+    scenarios.write_file("air", drawn.air_file())
+    result = run_command("fleet air {drawn.options()}")
+    if drawn.expected_refusal() is some(stderr) {
+      expect result == CommandResult { exit_code: 2, stderr }
+    } else {
+      expect result.exit_code == 0 and result.stderr == drawn.expected_warning()
+      expect result.stdout.lines().map(line => line.words().list().join(" "))
+        == drawn.expected_lines()
+    }
+  })
+}
+
 test "a line of spaces, or a blank row above the header, is skipped" with scenarios {
   (name, text) = each(("fleet", fleet_file), ("air", air_file))
   padded = each("{text}\n  \n", ",,\n{text}")
