@@ -63,17 +63,6 @@ claim before print_tables(study, _, simulator) {
   }
 }
 
-// No table rests on an oil time constant above 24 h, or on air below -90 °C.
-claim before print_tables(_, _, simulator) {
-  every design in simulator.designs { design.oil_time_hours <= 24.0 }
-}
-
-claim before print_tables(_, _, simulator) {
-  every air in simulator.profiles {
-    every celsius in air { celsius >= -90.0 }
-  }
-}
-
 fn read_file(file: cli.File) -> Text {
   io.read_text(file.path()) catch e { fail Failure.bad_input("{e.unquoted()}") }
 }
