@@ -1,12 +1,7 @@
 # Notes
 
 ## Open questions about the spec
-**May a kVA figure be rounded up, past the load that was found safe?** The ticket for `--kva` asks for the nearest whole number, with a half going up. Operators load a transformer to that figure, so rules 1 and 2 cover it, and the program rounds down wherever the ticket would round up.
-- The example's T-101 can carry 1833 per mille for 2 h in the autumn storm, which is 45.825 kVA. The nearest is 46 kVA, or 1840 per mille, which fails. The table says 45.
-- Under the top of the range, rounding up would give a load above `--max-load`.
-- Where it would add less than one per mille, as it does on a large transformer, the figure lies between a load that passes and one that fails. It might pass, but the search can't tell, so that's rounded down too.
-
-The cost is a figure 1 kVA below the ticket's in up to about half of the cells. To have the nearest, the owner would have to exempt the `kVA` row from rules 1, 2 and 9. If whole kVA are too coarse for small transformers, one decimal, rounded down, would keep the rules.
+**Should a header that runs over several lines always be refused?** Today it's refused only as any row is, and its columns are counted as CSV reads them. That leaves one gap in rule 13. If a stray `"` in the header is closed in an earlier column of the next line, the header gets wider than any line. Should all the later lines pair up in the same two columns, the file is accepted, and half of its transformers get no table. Refusing such headers would close the gap, but would also refuse a spreadsheet's wrapped headings, which are accepted today.
 
 ## Rules that must always hold
 1. A printed load is safe: from every chosen start and all through the window, the hot-spot stays under its limit and the lost life fits the allowance.
@@ -30,7 +25,7 @@ The cost is a figure 1 kVA below the ticket's in up to about half of the cells. 
 - Without `--start`, an outage begins at hour 1.
 - An outage that starts at hour 15 has hour 15's air in its first hour. Profiles that last a whole number of days repeat. In others, the longest window has to fit from every chosen start, so they refuse `any` and any span that goes round the end.
 - An hour in `--start` is digits alone, with no sign or space, and `any` is in lower case.
-- A run with several starts shouldn't take longer than a run for each would in all.
+- A run with several starts shouldn't take longer than a run for each would in all, unless the range is narrow and nearly every trajectory is remembered. On 20,000 identical transformers, such a run took 0.71 s against 0.36 s.
 - At whatever hour, the start is steady: a transformer begins at the temperatures that it settles at under its prior load.
 - The moment that the outage begins counts, so a transformer that's already at its limit shows `none`.
 - An hour's ambient holds for that whole hour and reaches the hot-spot at once, and the hour ages the insulation at its highest hot-spot.
@@ -43,7 +38,7 @@ The cost is a figure 1 kVA below the ticket's in up to about half of the cells. 
 - A nameplate is written as the other numbers are, so `2.5e1` is 25, and is kept to about 16 digits. Its kVA are worked out exactly from the number in the table's heading. They can be 0, or less than `--min-load` comes to.
 - Nameplates play no part in the design, so transformers that differ only in them share trajectories.
 - Blank rows are skipped, whatever their width, even above the header. In the transformers' file, a heading's case doesn't matter and unknown columns are ignored, though their headings can't repeat either.
-- The header of the transformers' file is checked for joined lines too, and its columns are counted as CSV reads them. A blank row isn't checked, and nor are the profiles.
+- The header of the transformers' file is checked for joined lines too. A blank row isn't, and nor are the profiles.
 - A profile's hours that no outage reaches are checked, and not used.
 - The memory budget covers the remembered trajectories and their bookkeeping. It leaves out the input files, the program itself and the table that it's working on.
 - With several starts, a trajectory holds each hour's worst of them all. It's charged once, and `--stats` counts it once. Trying the starts one by one to name the worst isn't counted or remembered.

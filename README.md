@@ -96,13 +96,24 @@ A prior load is always read as per mille, so 130% is written `1300`. One from 1 
 
     loadtables: warning: prior_load is in per mille, and is from 1 to 199 for 2 of 4 transformers, first B
 
-**A value in the wrong unit goes unnoticed if it's 200 or more,** as `210` meant as percent would. A run that's refused, or that loses its output, gives no warning.
+A run that's refused, or that loses its output, gives no warning.
 
 The second has a row for each hour, counted from 1, and a column of °C for each profile. Air below -90 °C is refused in any hour, since it's likely to mark a missing reading. The file has to last as long as the longest window. If it lasts a whole number of days, it repeats, so that its first hour follows its last. Otherwise the longest window has to fit in it from every chosen start.
 
     hour,heat wave,autumn storm,ice storm
     1,41,19,-3
     2,41,19,-3
+
+**A profile of whole days repeats even if it ends much hotter than it began.** An outage that runs past its last hour then meets the cool air of its first, and the load is too high if the heat really lasts.
+
+### What goes unnoticed
+
+These can give a load that's too high, with no warning:
+
+- **A wrong unit within the limits,** such as a prior load of `210` meant as percent, or an `oil_time_hours` of `20` meant as minutes.
+- **A missing reading's mark that's -90 or more,** such as `0` or `-9`. It's taken as the air's temperature.
+- **A hot-spot limit in °F.** `284` is taken as 284 °C, and not as 140.
+- **A file that's cut inside its last number,** so that `39` is read as `3`.
 
 ## What's proved
 
@@ -115,6 +126,7 @@ A load "passes" if, in the program's own simulation, the hot-spot stays under it
 ### The loads
 
 - Each row that's read becomes one transformer, with that row's id, class, constants, limit and prior load.
+- No table rests on an oil time constant above 24 h, or on air below -90 °C. That every value within those limits is accepted is only tested.
 - Each cell is worked out from its own transformer, profile and window, with your starts, allowance and range.
 - A printed load is in the range, and passes from every chosen start. One per mille more fails from some start, unless the load is the top of the range.
 - A cell says `none` only if the bottom of the range fails from some start.
@@ -158,4 +170,5 @@ A load "passes" if, in the program's own simulation, the hot-spot stays under it
 - That the built program's `--start any` gives the lowest of its 24 separate runs and names the first start that does, under two budgets. That it simulates fewer than twice as many trajectories as one of those runs, on a fleet that nearly fills the budget. Its time was only measured by hand.
 - That `--kva` changes no load, no named start and nothing in `--stats`, by running the built program with and without it on 20,000 transformers. The kVA figures are also compared with whole-number arithmetic on the nameplates as the file writes them.
 - The warning's wording, its counts and the id that it names, which are compared with the model's too. That it leaves the exit code alone, and that a run that's refused or loses its output gives none.
-- That a bad file or option is refused, with its message and exit code, that a file that lacks any column is refused, that a mistyped heading never changes a transformer's values, that blank rows change nothing, and that a damaged file causes no panic.
+- That each line of the transformers' file gives its own transformer or the file is refused, on drawn files with a whole row on every line and stray quotation marks under the header. NOTES.md gives a gap for a stray one in the header itself.
+- That a bad file, a bad option or a repeated one is refused, with its message and exit code, that a file that lacks any column is refused, that a mistyped heading never changes a transformer's values, that blank rows change nothing, and that a damaged file causes no panic.
