@@ -108,12 +108,13 @@ The second has a row for each hour, counted from 1, and a column of °C for each
 
 ### What goes unnoticed
 
-These can give a load that's too high, with no warning:
+These give no warning, and all but the last can give a load that's too high:
 
 - **A wrong unit within the limits,** such as a prior load of `210` meant as percent, or an `oil_time_hours` of `20` meant as minutes.
 - **A missing reading's mark that's -90 or more,** such as `0` or `-9`. It's taken as the air's temperature.
 - **A hot-spot limit in °F.** `284` is taken as 284 °C, and not as 140.
 - **A file that's cut inside its last number,** so that `39` is read as `3`.
+- **A stray `"` in the transformers' header** can leave transformers without a table. That happens if it's closed in an earlier column of the next line, and all the later lines pair up in the same two columns.
 
 ## What's proved
 
@@ -170,5 +171,5 @@ A load "passes" if, in the program's own simulation, the hot-spot stays under it
 - That the built program's `--start any` gives the lowest of its 24 separate runs and names the first start that does, under two budgets. That it simulates fewer than twice as many trajectories as one of those runs, on a fleet that nearly fills the budget. Its time was only measured by hand.
 - That `--kva` changes no load, no named start and nothing in `--stats`, by running the built program with and without it on 20,000 transformers. The kVA figures are also compared with whole-number arithmetic on the nameplates as the file writes them.
 - The warning's wording, its counts and the id that it names, which are compared with the model's too. That it leaves the exit code alone, and that a run that's refused or loses its output gives none.
-- That each line of the transformers' file gives its own transformer or the file is refused, on drawn files with a whole row on every line and stray quotation marks under the header. NOTES.md gives a gap for a stray one in the header itself.
+- That each line of the transformers' file gives its own transformer or the file is refused, on drawn files with a whole row on every line and stray quotation marks under the header.
 - That a bad file, a bad option or a repeated one is refused, with its message and exit code, that a file that lacks any column is refused, that a mistyped heading never changes a transformer's values, that blank rows change nothing, and that a damaged file causes no panic.
