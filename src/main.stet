@@ -51,13 +51,13 @@ claim before print_tables(study, _, simulator) {
       (choice, longest) = (options.start else Choice.span(1, 1), options.windows.longest())
       study.profile_names.size == weather.size
         and simulator.profiles.size == weather.size
-        and simulator.starts == study.starts.size
+        and simulator.start_count == study.start_hours.size
         and study.is_start_chosen == (options.start is not none)
         and every i, profile in weather {
           study.profile_names[i] == profile.name
             and choice.fits(profile.ambient.size, longest)
-            and choice.has_starts(profile.ambient.size, study.starts)
-            and is_air_for(study.starts, profile.ambient, longest, simulator.profiles[i])
+            and choice.has_start_hours(profile.ambient.size, study.start_hours)
+            and is_air_for(study.start_hours, profile.ambient, longest, simulator.profiles[i])
         }
     }
   }
@@ -82,7 +82,7 @@ fn print_tables(study: Study, transformers: [fleet.Transformer], edit simulator:
       and identical(transformers.get(Study.table_for.calls.size), some(transformer))
       and identical(used.designs, old simulator.designs)
       and identical(used.profiles, old simulator.profiles)
-      and used.starts == old simulator.starts
+      and used.start_count == old simulator.start_count
       and used.budget == old simulator.budget
   }
 
@@ -121,7 +121,7 @@ fn run(options: Options) {
   }
 
   choice = options.start else Choice.span(1, 1)
-  start_hours = choice.starts_in(weather[0].ambient.size, options.windows.longest()) catch e {
+  start_hours = choice.start_hours_in(weather[0].ambient.size, options.windows.longest()) catch e {
     fail Failure.bad_input("--start: {e}")
   }
 
@@ -130,7 +130,7 @@ fn run(options: Options) {
     windows: options.windows.hours,
     allowance: options.allowance,
     range: LoadRange { bottom: options.min_load, top: options.max_load },
-    starts: start_hours,
+    start_hours,
     is_start_chosen: options.start is not none,
   }
 

@@ -2,7 +2,9 @@
 part proofs/lowest
 
 import ./simulator { Ambient, Outage, Simulator, longest_outage_hours }
-import ./thermal { Celsius, Constants, Hour, Load, Positive, StartCount, simulate_outage }
+import ./thermal {
+  Celsius, Constants, Hour, Load, Positive, StartCount, StartIndex, simulate_outage,
+}
 
 // The length of an outage, in hours.
 pub type Window = Int where 2 <= it <= longest_outage_hours
@@ -19,7 +21,7 @@ pub data LoadRange { bottom: Load, top: Load } where bottom <= top
 pub spec data Question {
   designs: List<Constants>,
   profiles: List<Ambient>,
-  starts: StartCount,
+  start_count: StartCount,
   outage: Outage,
   limits: Limits,
 }
@@ -28,46 +30,46 @@ pub spec fn question(simulator: Simulator, outage: Outage, limits: Limits) -> Qu
   Question {
     designs: simulator.designs,
     profiles: simulator.profiles,
-    starts: simulator.starts,
+    start_count: simulator.start_count,
     outage,
     limits,
   }
 }
 
-// The outage's profile is known, and has this start, which is counted from 0.
-pub spec fn Question.has_start(self, start: Int) -> Bool {
+// The outage's profile is known, and has this start.
+pub spec fn Question.has_start(self, start_index: Int) -> Bool {
   air = @profiles.get(@outage.profile) else return false
-  0 <= start < @starts and @starts - 1 <= air.size <= Size.max_items()
+  0 <= start_index < @start_count and @start_count - 1 <= air.size <= Size.max_items()
 }
 
 // The air that the outage meets from that start.
-spec fn Question.air_from(self, start: Int) -> [Celsius] {
-  require @has_start(start)
+spec fn Question.air_from(self, start_index: Int) -> [Celsius] {
+  require @has_start(start_index)
 
-  thermal.air_from(@profiles[@outage.profile], @starts, start)
+  thermal.air_from(@profiles[@outage.profile], @start_count, start_index)
 }
 
 // A fresh simulation of the outage from that start.
-spec fn Question.hours_from(self, start: Int, load: Load) -> [Hour] {
-  require @outage.design < @designs.size, @has_start(start)
+spec fn Question.hours_from(self, start_index: Int, load: Load) -> [Hour] {
+  require @outage.design < @designs.size, @has_start(start_index)
 
-  simulate_outage(@designs[@outage.design], @air_from(start), @outage.prior_load, load)
+  simulate_outage(@designs[@outage.design], @air_from(start_index), @outage.prior_load, load)
 }
 
 // From this start, the hot-spot is under its limit and the lost life fits the allowance, in every
 // hour of the window.
-pub spec fn Question.passes_from(self, start: Int, window: Int, load: Int) -> Bool {
-  if @outage.design >= @designs.size or not @has_start(start) { return false }
+pub spec fn Question.passes_from(self, start_index: Int, window: Int, load: Int) -> Bool {
+  if @outage.design >= @designs.size or not @has_start(start_index) { return false }
   if not 0 <= load <= Int.max_value() { return false }
 
-  hours = @hours_from(start, load)
+  hours = @hours_from(start_index, load)
   window <= hours.size and every hour in 0..window {
     hours[hour].hot_spot < @limits.hot_spot and hours[hour].life_lost <= @limits.allowance
   }
 }
 
 pub spec fn Question.passes(self, window: Int, load: Int) -> Bool {
-  every start in 0..@starts { @passes_from(start, window, load) }
+  every start_index in 0..@start_count { @passes_from(start_index, window, load) }
 }
 
 // The answer passes, and one per mille more fails or is past the range. It's none only if the
@@ -86,14 +88,14 @@ pub spec fn Question.is_worst_start(
   window: Int,
   range: LoadRange,
   answer: Load?,
-  named: Size?,
+  named: StartIndex?,
 ) -> Bool {
-  start = named else return answer == range.top
+  start_index = named else return answer == range.top
   next = (answer else range.bottom - 1) + 1
   next <= range.top
-    and start < @starts
-    and not @passes_from(start, window, next)
-    and every earlier in 0..start { @passes_from(earlier, window, next) }
+    and start_index < @start_count
+    and not @passes_from(start_index, window, next)
+    and every earlier in 0..start_index { @passes_from(earlier, window, next) }
 }
 
 // Each window has its answer, and a longer one's is never higher.
@@ -110,10 +112,10 @@ pub spec fn Question.math_keeps_order(self, low: Int, high: Int) -> Bool {
   @outage.design < @designs.size
     and @has_start(0)
     and 0 <= low <= high <= Int.max_value()
-    and every start in 0..@starts {
+    and every start_index in 0..@start_count {
       thermal.math_keeps_order(
         @designs[@outage.design],
-        @air_from(start),
+        @air_from(start_index),
         @outage.prior_load,
         low,
         high,
@@ -121,14 +123,20 @@ pub spec fn Question.math_keeps_order(self, low: Int, high: Int) -> Bool {
     }
 }
 
-proof fn less_load_passes_from(asked: Question, start: Int, window: Int, low: Int, high: Int) {
-  claim if asked.math_keeps_order(low, high) and asked.passes_from(start, window, high) {
-    asked.passes_from(start, window, low)
+proof fn less_load_passes_from(
+  asked: Question,
+  start_index: Int,
+  window: Int,
+  low: Int,
+  high: Int,
+) {
+  claim if asked.math_keeps_order(low, high) and asked.passes_from(start_index, window, high) {
+    asked.passes_from(start_index, window, low)
   }
 
-  if asked.math_keeps_order(low, high) and asked.passes_from(start, window, high) {
-    (constants, ambient) = (asked.designs[asked.outage.design], asked.air_from(start))
-    light = asked.hours_from(start, low)
+  if asked.math_keeps_order(low, high) and asked.passes_from(start_index, window, high) {
+    (constants, ambient) = (asked.designs[asked.outage.design], asked.air_from(start_index))
+    light = asked.hours_from(start_index, low)
     prove every hour in 0..window {
       light[hour].hot_spot < asked.limits.hot_spot
         and light[hour].life_lost <= asked.limits.allowance
@@ -145,12 +153,12 @@ proof fn less_load_passes(asked: Question, window: Int, low: Int, high: Int) {
     asked.passes(window, low)
   }
 
-  prove every start in 0..asked.starts {
-    if asked.math_keeps_order(low, high) and asked.passes_from(start, window, high) {
-      asked.passes_from(start, window, low)
+  prove every start_index in 0..asked.start_count {
+    if asked.math_keeps_order(low, high) and asked.passes_from(start_index, window, high) {
+      asked.passes_from(start_index, window, low)
     }
   } by {
-    less_load_passes_from(asked, start, window, low, high)
+    less_load_passes_from(asked, start_index, window, low, high)
   }
 }
 
@@ -232,21 +240,23 @@ fn passes_from_all(
   claim result == asked.passes(window, load)
   claim identical(simulator.designs, old simulator.designs)
   claim identical(simulator.profiles, old simulator.profiles)
-  claim simulator.starts == old simulator.starts and simulator.budget == old simulator.budget
+  claim simulator.start_count == old simulator.start_count
+    and simulator.budget == old simulator.budget
 
   worst = simulator.trajectory(outage, load)
   prove every hour in 0..window {
-    worst[hour].is_within(limits.hot_spot, limits.allowance) == every start in 0..asked.starts {
-      asked.hours_from(start, load)[hour].is_within(limits.hot_spot, limits.allowance)
-    }
+    worst[hour].is_within(limits.hot_spot, limits.allowance)
+      == every start_index in 0..asked.start_count {
+        asked.hours_from(start_index, load)[hour].is_within(limits.hot_spot, limits.allowance)
+      }
   } by {
     thermal.worst_stands_for_all(
       asked.designs[outage.design],
       asked.profiles[outage.profile],
-      asked.starts,
+      asked.start_count,
       outage.prior_load,
       load,
-      asked.starts - 1,
+      asked.start_count - 1,
       hour,
       limits.hot_spot,
       limits.allowance,
@@ -256,28 +266,28 @@ fn passes_from_all(
   limits.are_kept(worst[..window])
 }
 
-// True if the load passes from this start, which is counted from 0.
+// True if the load passes from this start.
 fn passes_from_one(
   simulator: Simulator,
-  start: Size,
+  start_index: StartIndex,
   outage: Outage,
   limits: Limits,
   window: Window,
   load: Load,
 ) -> Bool {
-  require start < simulator.starts, simulator.covers(outage, window)
+  require start_index < simulator.start_count, simulator.covers(outage, window)
 
   spec asked = question(simulator, outage, limits)
-  claim result == asked.passes_from(start, window, load)
+  claim result == asked.passes_from(start_index, window, load)
 
   proof thermal.hours_ignore_later_air(
     asked.designs[outage.design],
-    asked.air_from(start),
+    asked.air_from(start_index),
     outage.prior_load,
     load,
     window,
   )
-  limits.are_kept(simulator.simulate_from(start, outage, load, window))
+  limits.are_kept(simulator.simulate_from(start_index, outage, load, window))
 }
 
 // Returns none if even the bottom of the range fails a test. It bisects, since more load is never
@@ -297,7 +307,8 @@ pub fn highest_load(
   claim (result else range.bottom - 1) == asked.bisect(window, range.bottom - 1, range.top)
   claim identical(simulator.designs, old simulator.designs)
   claim identical(simulator.profiles, old simulator.profiles)
-  claim simulator.starts == old simulator.starts and simulator.budget == old simulator.budget
+  claim simulator.start_count == old simulator.start_count
+    and simulator.budget == old simulator.budget
 
   // The loads up to `passing` pass, and those above `ceiling` fail.
   var passing = range.bottom - 1, ceiling: Int = range.top
@@ -343,7 +354,8 @@ pub fn highest_loads(
 
   claim identical(simulator.designs, old simulator.designs)
   claim identical(simulator.profiles, old simulator.profiles)
-  claim simulator.starts == old simulator.starts and simulator.budget == old simulator.budget
+  claim simulator.start_count == old simulator.start_count
+    and simulator.budget == old simulator.budget
 
   var loads = List<Load?>()
   for done, window in windows {
@@ -355,8 +367,8 @@ pub fn highest_loads(
   loads
 }
 
-// The first start, counted from 0, that sets `answer`, which is the window's highest load. Returns
-// none if that's the top of the range, since no start limits it.
+// The first start that sets `answer`, which is the window's highest load. Returns none if
+// that's the top of the range, since no start limits it.
 pub fn worst_start(
   simulator: Simulator,
   outage: Outage,
@@ -364,7 +376,7 @@ pub fn worst_start(
   window: Window,
   range: LoadRange,
   answer: Load?,
-) -> Size? {
+) -> StartIndex? {
   require simulator.covers(outage, window)
 
   spec asked = question(simulator, outage, limits)
@@ -376,10 +388,12 @@ pub fn worst_start(
   too_much = if answer is some(load) { load + 1 } else { range.bottom }
 
   // The search found that some start fails, so the last needs no trying.
-  last = simulator.starts - 1
-  for start in 0..last {
-    if not passes_from_one(simulator, start, outage, limits, window, too_much) { return start }
+  last_index = simulator.start_count - 1
+  for start_index in 0..last_index {
+    if not passes_from_one(simulator, start_index, outage, limits, window, too_much) {
+      return start_index
+    }
   }
 
-  last
+  last_index
 }

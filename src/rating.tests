@@ -38,7 +38,7 @@ test "a hot hour early in a window counts, and one after it doesn't" {
   expect highest_load(edit simulator, from_half_load, limits, each(3, 24), full_range) is none
 }
 
-fn simulator_for(unit: Unit, air: [F64], budget: Size, starts: StartCount = 1) -> Simulator {
+fn simulator_for(unit: Unit, air: [F64], budget: Size, start_count: StartCount = 1) -> Simulator {
   constants = Constants {
     top_oil_rise: unit.top_oil_rise,
     hot_spot_rise: unit.hot_spot_rise,
@@ -49,7 +49,7 @@ fn simulator_for(unit: Unit, air: [F64], budget: Size, starts: StartCount = 1) -
     winding_time_minutes: unit.winding_time_minutes,
   }
 
-  Simulator.new([constants], [air.map(celsius => thermal.AirCelsius(celsius))], budget, starts)
+  Simulator.new([constants], [air.map(celsius => thermal.AirCelsius(celsius))], budget, start_count)
 }
 
 type Allowance = Int where 1 <= it <= 2000
@@ -90,17 +90,17 @@ test "bisecting matches the scan in any range, with numbers that aren't round" (
 test "several starts give the lowest of the loads that they give one at a time" (seed: u64) {
   var rng = random.new(seed)
   unit = draw_unit(edit rng)
-  (starts, longest) = (1 + rng.below(30), 2 + rng.below(23))
+  (start_count, longest) = (1 + rng.below(30), 2 + rng.below(23))
   window = 2 + rng.below(longest - 1)
-  air = draw_air(edit rng, starts - 1 + longest)
+  air = draw_air(edit rng, start_count - 1 + longest)
   limits = Limits { hot_spot: unit.hot_spot_limit, allowance: draw(edit rng, -3.0, 9.0).exp() }
   outage = Outage { design: 0, profile: 0, prior_load: unit.prior_load }
-  alone = List.filled_by(starts, start => {
-    var simulator = simulator_for(unit, air[start..start + window], 0)
+  alone = List.filled_by(start_count, start_index => {
+    var simulator = simulator_for(unit, air[start_index..start_index + window], 0)
     highest_load(edit simulator, outage, limits, window, full_range) else -1
   })
 
-  var simulator = simulator_for(unit, air, 1 << 20, starts)
+  var simulator = simulator_for(unit, air, 1 << 20, start_count)
   expect (highest_load(edit simulator, outage, limits, window, full_range) else -1) == alone.min()
 }
 

@@ -1,7 +1,7 @@
 // Simulates outages, and remembers their trajectories within a memory budget.
 import lru
 import ./thermal {
-  AirCelsius, Constants, Load, StartCount, Trajectory, simulate_outage, simulate_worst,
+  AirCelsius, Constants, Load, StartCount, StartIndex, Trajectory, simulate_outage, simulate_worst,
 }
 
 pub const longest_outage_hours = 24
@@ -28,14 +28,14 @@ data Run { outage: Outage, load: Load }
 pub type Simulator {
   pub readonly designs: List<Constants>,
   pub readonly profiles: List<Ambient>,
-  pub readonly starts: StartCount,
+  pub readonly start_count: StartCount,
   pub readonly budget: Size,  // in bytes
   pub readonly simulated: Int = 0,
   pub readonly reused: Int = 0,
   cache: lru.Lru<Run, Trajectory>,
 }
   // No trajectory is longer than its charge allows for.
-  claim every air in @profiles { 0 <= air.size - (@starts - 1) <= longest_outage_hours }
+  claim every air in @profiles { 0 <= air.size - (@start_count - 1) <= longest_outage_hours }
 
   // Each remembered trajectory is the one that its own key would simulate.
   claim every entry in @cache.entries {
@@ -43,7 +43,7 @@ pub type Simulator {
       and entry.key.outage.profile < @profiles.size
       and identical(
         entry.value,
-        fresh_trajectory(@designs, @profiles, @starts, entry.key.outage, entry.key.load),
+        fresh_trajectory(@designs, @profiles, @start_count, entry.key.outage, entry.key.load),
       )
   }
 
@@ -58,31 +58,37 @@ pub type Simulator {
 pub spec fn fresh_trajectory(
   designs: [Constants],
   profiles: [Ambient],
-  starts: StartCount,
+  start_count: StartCount,
   outage: Outage,
   load: Load,
 ) -> Trajectory {
   require outage.design < designs.size, outage.profile < profiles.size
-  require starts - 1 <= profiles[outage.profile].size
+  require start_count - 1 <= profiles[outage.profile].size
 
-  simulate_worst(designs[outage.design], profiles[outage.profile], starts, outage.prior_load, load)
+  simulate_worst(
+    designs[outage.design],
+    profiles[outage.profile],
+    start_count,
+    outage.prior_load,
+    load,
+  )
 }
 
 pub fn Simulator.new(
   take designs: List<Constants>,
   take profiles: List<Ambient>,
   budget: Size,
-  starts: StartCount = 1,
+  start_count: StartCount = 1,
 ) -> Simulator {
-  require profiles.all(air => 0 <= air.size - (starts - 1) <= longest_outage_hours)
+  require profiles.all(air => 0 <= air.size - (start_count - 1) <= longest_outage_hours)
 
   claim identical(result.designs, old designs) and identical(result.profiles, old profiles)
-  claim result.starts == starts and result.budget == budget
+  claim result.start_count == start_count and result.budget == budget
 
   room = max(budget - reserved_bytes, 0)
   cache: lru.Lru<Run, Trajectory> =
     lru.Lru.new(max_entries: room / trajectory_bytes, max_weight: room)
-  Simulator { designs, profiles, starts, budget, cache }
+  Simulator { designs, profiles, start_count, budget, cache }
 }
 
 pub fn Simulator.bytes_used(self) -> Int {
@@ -104,15 +110,15 @@ pub fn Simulator.summary(self) -> Text {
 pub fn Simulator.covers(self, outage: Outage, hours: Size) -> Bool {
   outage.design < @designs.size
     and outage.profile < @profiles.size
-    and hours <= @profiles[outage.profile].size - (@starts - 1)
+    and hours <= @profiles[outage.profile].size - (@start_count - 1)
 }
 
 pub fn Simulator.trajectory(edit self, outage: Outage, load: Load) -> Trajectory {
   require outage.design < @designs.size, outage.profile < @profiles.size
 
-  claim identical(result, fresh_trajectory(@designs, @profiles, @starts, outage, load))
+  claim identical(result, fresh_trajectory(@designs, @profiles, @start_count, outage, load))
   claim identical(@designs, old @designs) and identical(@profiles, old @profiles)
-  claim @starts == old @starts and @budget == old @budget
+  claim @start_count == old @start_count and @budget == old @budget
 
   run = Run { outage, load }
   if @cache.find_index(run) is some(index) {
@@ -122,24 +128,23 @@ pub fn Simulator.trajectory(edit self, outage: Outage, load: Load) -> Trajectory
 
   @simulated += 1
   (constants, air) = (@designs[outage.design], @profiles[outage.profile])
-  hours = simulate_worst(constants, air, @starts, outage.prior_load, load)
+  hours = simulate_worst(constants, air, @start_count, outage.prior_load, load)
 
   // A budget that's too small for one trajectory keeps none.
   _ = @cache.put(run, hours, weight: trajectory_bytes)
   hours
 }
 
-// The first `hours` of the outage from just one start, which is counted from 0. It isn't
-// remembered.
+// The first `hours` of the outage from just one start. It isn't remembered.
 pub fn Simulator.simulate_from(
   self,
-  start: Size,
+  start_index: StartIndex,
   outage: Outage,
   load: Load,
   hours: Size,
 ) -> Trajectory {
-  require start < @starts, @covers(outage, hours)
+  require start_index < @start_count, @covers(outage, hours)
 
-  air = @profiles[outage.profile][start..start + hours]
+  air = @profiles[outage.profile][start_index..start_index + hours]
   simulate_outage(@designs[outage.design], air, outage.prior_load, load)
 }

@@ -31,7 +31,7 @@ test "with several starts, a remembered trajectory equals a fresh one" (
     List.filled_by(30, hour => F64(hour)),
     List.filled_by(9, hour => F64(-hour)),
   ]
-  var simulator = Simulator.new(designs, airs, budget, starts: 7)
+  var simulator = Simulator.new(designs, airs, budget, start_count: 7)
   for request in requests {
     (prior_load, load) = (request.prior_load * 800, request.load * 800)
     asked = Outage { design: request.design, profile: request.profile, prior_load }

@@ -8,6 +8,9 @@ const hours_in_a_day = 24
 // A value of the profiles' `hour` column.
 pub type FileHour = Int where it >= 1
 
+// How long the profiles last.
+pub type HourCount = Int where it >= 1
+
 // What --start asks for. A span whose first hour is the larger goes round the file's end.
 pub type Choice = any_hour | span(first: FileHour, last: FileHour)
 
@@ -49,22 +52,24 @@ pub StartError is Shown {
 }
 
 // The hours of a span, in its order.
-pub type Starts = List<FileHour> where it.size > 0
+pub type StartHours = List<FileHour> where it.size > 0
 
 // The starts run from the chosen first hour to the chosen last, an hour at a time, and once at most
 // round the file.
-pub spec fn Choice.has_starts(self, file_hours: Int, starts: [FileHour]) -> Bool {
-  0 < starts.size <= file_hours
+pub spec fn Choice.has_start_hours(self, file_hours: Int, start_hours: [FileHour]) -> Bool {
+  0 < start_hours.size <= file_hours
     and match self {
-      :any_hour => starts[0] == 1 and starts[starts.size - 1] == file_hours
-      :span(first, last) => starts[0] == first and starts[starts.size - 1] == last
+      :any_hour => start_hours[0] == 1 and start_hours[start_hours.size - 1] == file_hours
+      :span(first, last) => start_hours[0] == first and start_hours[start_hours.size - 1] == last
     }
-    and are_in_a_row(starts, file_hours)
+    and are_in_a_row(start_hours, file_hours)
 }
 
-spec fn are_in_a_row(starts: [FileHour], file_hours: Int) -> Bool {
-  every later, start in starts {
-    start <= file_hours and (start == starts[0] + later or start == starts[0] + later - file_hours)
+spec fn are_in_a_row(start_hours: [FileHour], file_hours: Int) -> Bool {
+  every start_index, start_hour in start_hours {
+    start_hour <= file_hours
+      and (start_hour == start_hours[0] + start_index
+        or start_hour == start_hours[0] + start_index - file_hours)
   }
 }
 
@@ -77,13 +82,13 @@ pub spec fn Choice.fits(self, file_hours: Int, longest: Int) -> Bool {
 }
 
 // Fails unless the file can rate the longest window from each of the chosen hours.
-pub fn Choice.starts_in(self, file_hours: FileHour, longest: Window) -> Starts {
+pub fn Choice.start_hours_in(self, file_hours: HourCount, longest: Window) -> StartHours {
   claim succeeds == @fits(file_hours, longest)
-  claim if succeeds { @has_starts(file_hours, result) }
+  claim if succeeds { @has_start_hours(file_hours, result) }
 
   // Air that the file doesn't give is never made up for profiles that don't repeat.
   claim if succeeds and file_hours % 24 != 0 {
-    every start in result { start + longest - 1 <= file_hours }
+    every start_hour in result { start_hour + longest - 1 <= file_hours }
   }
 
   (first, last) = match self {
@@ -93,36 +98,44 @@ pub fn Choice.starts_in(self, file_hours: FileHour, longest: Window) -> Starts {
 
   if max(first, last) > file_hours { fail StartError.not_in_file(max(first, last), file_hours) }
 
-  count = if first <= last { last - first + 1 } else { file_hours - first + 1 + last }
-  starts = List.filled_by(count, later => FileHour((first - 1 + later) % file_hours + 1))
-  prove if first > last { starts[file_hours - first] == file_hours }
+  start_count = if first <= last { last - first + 1 } else { file_hours - first + 1 + last }
+  start_hours =
+    List.filled_by(start_count, start_index => FileHour((first - 1 + start_index) % file_hours + 1))
+  prove if first > last { start_hours[file_hours - first] == file_hours }
   if file_hours % hours_in_a_day != 0 {
-    if starts.first_where(start => start - 1 > file_hours - longest) is some(late) {
+    if start_hours.first_where(hour => hour - 1 > file_hours - longest) is some(late) {
       fail StartError.past_the_end(late, file_hours, longest)
     }
   }
 
-  starts
+  start_hours
 }
 
 // An outage from each start has that hour's air in its first hour, then the next hour's, and so on.
 pub spec fn is_air_for(
-  starts: [FileHour],
+  start_hours: [FileHour],
   profile: [AirCelsius],
   longest: Int,
   air: [AirCelsius],
 ) -> Bool {
-  profile.size > 0 and air.size == starts.size - 1 + longest and every later, start in starts {
-    every hour in 0..longest {
-      identical(air[later + hour], profile[(start - 1 + hour) % profile.size])
+  profile.size > 0
+    and air.size == start_hours.size - 1 + longest
+    and every start_index, start_hour in start_hours {
+      every hour in 0..longest {
+        identical(air[start_index + hour], profile[(start_hour - 1 + hour) % profile.size])
+      }
     }
-  }
 }
 
 // The air from the first start to the end of the last one's outage. After a profile's last hour
 // comes its first.
-pub fn air_for(starts: Starts, profile: [AirCelsius], longest: Window) -> Ambient {
-  claim if are_in_a_row(starts, profile.size) { is_air_for(starts, profile, longest, result) }
+pub fn air_for(start_hours: StartHours, profile: [AirCelsius], longest: Window) -> Ambient {
+  claim if are_in_a_row(start_hours, profile.size) {
+    is_air_for(start_hours, profile, longest, result)
+  }
 
-  List.filled_by(starts.size - 1 + longest, hour => profile[(starts[0] - 1 + hour) % profile.size])
+  List.filled_by(
+    start_hours.size - 1 + longest,
+    hour => profile[(start_hours[0] - 1 + hour) % profile.size],
+  )
 }

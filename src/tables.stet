@@ -5,8 +5,8 @@ import ./fleet { Transformer }
 import ./kva { Nameplate }
 import ./rating { Limits, LoadRange, Question, Window, highest_loads, worst_start }
 import ./simulator { Ambient, Outage, Simulator }
-import ./starts { Starts }
-import ./thermal { Constants, Load, Positive }
+import ./starts { StartHours }
+import ./thermal { Constants, Load, Positive, StartIndex }
 
 // What all the tables of a run have in common.
 pub data Study {
@@ -14,14 +14,14 @@ pub data Study {
   windows: List<Window>,
   allowance: Positive,
   range: LoadRange,
-  starts: Starts = [1],
+  start_hours: StartHours = [1],
   is_start_chosen: Bool = false,  // The title only names a start that the planner chose.
 }
 
 fn Study.start_phrase(self) -> Text {
   if not @is_start_chosen { return "" }
-  (first, last) = (@starts[0], @starts[@starts.size - 1])
-  if @starts.size == 1 {
+  (first, last) = (@start_hours[0], @start_hours[@start_hours.size - 1])
+  if @start_hours.size == 1 {
     ", starting at hour {first}"
   } else {
     ", starting at any hour from {first} to {last}"
@@ -53,7 +53,7 @@ spec fn Study.question(
   Question {
     designs,
     profiles,
-    starts: @starts.size,
+    start_count: @start_hours.size,
     outage: Outage { design: transformer.design, profile, prior_load: transformer.prior_load },
     limits: Limits { hot_spot: transformer.hot_spot_limit, allowance: @allowance },
   }
@@ -82,12 +82,13 @@ fn outage_of(transformer: Transformer, profile: Size) -> Outage {
 }
 
 fn Study.rate(self, transformer: Transformer, edit simulator: Simulator) -> List<List<Load?>> {
-  require simulator.starts == @starts.size
+  require simulator.start_count == @start_hours.size
 
   claim @is_rating(old simulator.designs, old simulator.profiles, transformer, result)
   claim identical(simulator.designs, old simulator.designs)
   claim identical(simulator.profiles, old simulator.profiles)
-  claim simulator.starts == old simulator.starts and simulator.budget == old simulator.budget
+  claim simulator.start_count == old simulator.start_count
+    and simulator.budget == old simulator.budget
 
   limits = @limits_for(transformer)
   var loads = List<List<Load?>>()
@@ -108,30 +109,30 @@ pub spec fn Study.are_worst_starts(
   profiles: [Ambient],
   transformer: Transformer,
   loads: [List<Load?>],
-  worst: [List<Size?>],
+  worst: [List<StartIndex?>],
 ) -> Bool {
-  @starts.size == 1
+  @start_hours.size == 1
     or worst.size == loads.size and every profile, row in worst {
-      row.size == @windows.size and row.size == loads[profile].size and every column, start in row {
+      row.size == @windows.size and row.size == loads[profile].size and every column, named in row {
         @question(designs, profiles, transformer, profile)
-          .is_worst_start(@windows[column], @range, loads[profile][column], start)
+          .is_worst_start(@windows[column], @range, loads[profile][column], named)
       }
     }
 }
 
-// The start that sets each load, as a position in `starts`. With only one start, there are no rows.
+// The start that sets each load. With only one start, there are no rows.
 fn Study.worst_starts(
   self,
   transformer: Transformer,
   loads: [List<Load?>],
   simulator: Simulator,
-) -> List<List<Size?>> {
-  require simulator.starts == @starts.size
+) -> List<List<StartIndex?>> {
+  require simulator.start_count == @start_hours.size
   claim if @is_rating(simulator.designs, simulator.profiles, transformer, loads) {
     @are_worst_starts(simulator.designs, simulator.profiles, transformer, loads, result)
   }
 
-  if @starts.size == 1 { return [] }
+  if @start_hours.size == 1 { return [] }
 
   limits = @limits_for(transformer)
   List.filled_by(loads.size, profile => List.filled_by(@windows.size, column => {
@@ -140,8 +141,8 @@ fn Study.worst_starts(
   }))
 }
 
-fn Study.start_cell(self, start: Size?) -> Text {
-  if start is some(position) { "{@starts[position]}" } else { "-" }
+fn Study.start_cell(self, named: StartIndex?) -> Text {
+  if named is some(start_index) { "{@start_hours[start_index]}" } else { "-" }
 }
 
 fn load_cell(load: Load?) -> Text {
@@ -153,7 +154,7 @@ fn kva_cell(nameplate: Nameplate, load: Load?) -> Text {
 }
 
 spec fn Study.rows_per_profile(self, nameplate: Nameplate?) -> Int {
-  1 + (if nameplate is none { 0 } else { 1 }) + (if @starts.size > 1 { 1 } else { 0 })
+  1 + (if nameplate is none { 0 } else { 1 }) + (if @start_hours.size > 1 { 1 } else { 0 })
 }
 
 // Each load is in the row that names its profile, and in the column that names its window. Under it
@@ -162,7 +163,7 @@ spec fn Study.are_cells_of(
   self,
   nameplate: Nameplate?,
   loads: [List<Load?>],
-  worst: [List<Size?>],
+  worst: [List<StartIndex?>],
   rows: [List<Text>],
 ) -> Bool {
   step = @rows_per_profile(nameplate)
@@ -176,7 +177,7 @@ spec fn Study.are_cells_of(
     and (if nameplate is some(rating) {
       every profile, row in loads { shows_kva(rows[step * profile + 2], rating, row) }
     })
-    and if @starts.size > 1 {
+    and if @start_hours.size > 1 {
       worst.size == loads.size
         and every profile, row in worst { @shows_starts(rows[step * profile + step], row) }
     }
@@ -202,10 +203,10 @@ spec fn shows_kva(cells: [Text], nameplate: Nameplate, loads: [Load?]) -> Bool {
   }
 }
 
-spec fn Study.shows_starts(self, cells: [Text], worst: [Size?]) -> Bool {
-  cells.size == worst.size + 1 and cells[0] == "  worst start" and every column, start in worst {
-    if start is some(position) {
-      position < @starts.size and cells[column + 1] == "{@starts[position]}"
+spec fn Study.shows_starts(self, cells: [Text], worst: [StartIndex?]) -> Bool {
+  cells.size == worst.size + 1 and cells[0] == "  worst start" and every column, named in worst {
+    if named is some(start_index) {
+      start_index < @start_hours.size and cells[column + 1] == "{@start_hours[start_index]}"
     } else {
       cells[column + 1] == "-"
     }
@@ -216,9 +217,9 @@ fn Study.cells(
   self,
   nameplate: Nameplate?,
   loads: [List<Load?>],
-  worst: [List<Size?>],
+  worst: [List<StartIndex?>],
 ) -> List<List<Text>> {
-  require loads.size == @profile_names.size, @starts.size == 1 or worst.size == loads.size
+  require loads.size == @profile_names.size, @start_hours.size == 1 or worst.size == loads.size
   claim @are_cells_of(nameplate, loads, worst, result)
 
   var rows: List<List<Text>> = [["profile"] + @windows.map(window => "{window} h")]
@@ -233,7 +234,7 @@ fn Study.cells(
       every done in 0..profile { shows_kva(rows[step * done + 2], rating, loads[done]) }
     }
 
-    invariant if @starts.size > 1 {
+    invariant if @start_hours.size > 1 {
       every done in 0..profile { @shows_starts(rows[step * done + step], worst[done]) }
     }
 
@@ -242,8 +243,8 @@ fn Study.cells(
       rows.push(["  kVA"] + loads[profile].map(load => kva_cell(rating, load)))
     }
 
-    if @starts.size > 1 {
-      rows.push(["  worst start"] + worst[profile].map(start => @start_cell(start)))
+    if @start_hours.size > 1 {
+      rows.push(["  worst start"] + worst[profile].map(named => @start_cell(named)))
     }
   }
 
@@ -253,7 +254,7 @@ fn Study.cells(
 // The table has a column for each window and a row for each profile. Under each of those is a row
 // of kVA if the transformer has a nameplate, and a row of worst starts if there are several starts.
 pub fn Study.table_for(self, transformer: Transformer, edit simulator: Simulator) -> Text {
-  require simulator.starts == @starts.size
+  require simulator.start_count == @start_hours.size
 
   claim any Study.rate returned loads {
     @is_rating(old simulator.designs, old simulator.profiles, transformer, loads)
@@ -268,7 +269,8 @@ pub fn Study.table_for(self, transformer: Transformer, edit simulator: Simulator
 
   claim identical(simulator.designs, old simulator.designs)
   claim identical(simulator.profiles, old simulator.profiles)
-  claim simulator.starts == old simulator.starts and simulator.budget == old simulator.budget
+  claim simulator.start_count == old simulator.start_count
+    and simulator.budget == old simulator.budget
 
   rated = @rate(transformer, edit simulator)
   rows = @cells(transformer.nameplate, rated, @worst_starts(transformer, rated, simulator))

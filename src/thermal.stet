@@ -50,6 +50,9 @@ pub type Trajectory = List<Hour>
 // How many hours in a row an outage may begin at.
 pub type StartCount = Size where it >= 1
 
+// Which of those starts, counted from 0. The hour that the planner knows it by is a FileHour.
+pub type StartIndex = Size
+
 // The state that a transformer settles at under a constant load.
 fn Constants.steady_rises(self, load: Load) -> Rises {
   per_unit = F64(load) / F64(nameplate)
@@ -151,32 +154,38 @@ fn Hour.worst_with(self, other: Hour) -> Hour {
   }
 }
 
-// Simulates outages of one length that begin in each of `ambient`'s first `starts` hours, so that
-// the last of them ends where `ambient` does. Each hour of the result has the highest hot-spot and
-// the most lost life of any of them, so it's within a limit just when they all are.
+// Simulates outages of one length that begin in each of `ambient`'s first `start_count` hours, so
+// that the last of them ends where `ambient` does. Each hour of the result has the highest hot-spot
+// and the most lost life of any of them, so it's within a limit just when they all are.
 pub fn simulate_worst(
   constants: Constants,
   ambient: [Celsius],
-  starts: StartCount,
+  start_count: StartCount,
   prior_load: Load,
   load: Load,
 ) -> Trajectory {
-  require starts - 1 <= ambient.size
+  require start_count - 1 <= ambient.size
 
-  claim result.size == ambient.size - (starts - 1)
+  claim result.size == ambient.size - (start_count - 1)
   claim every hour, worst in result {
-    identical(worst, worst_up_to(constants, ambient, starts, prior_load, load, starts - 1, hour))
+    identical(
+      worst,
+      worst_up_to(constants, ambient, start_count, prior_load, load, start_count - 1, hour),
+    )
   }
 
-  hours = ambient.size - (starts - 1)
+  hours = ambient.size - (start_count - 1)
   heating = Heating.new(constants, prior_load, load)
   var worst = heating.trajectory(ambient[..hours])
-  for start in 1..starts {
+  for start_index in 1..start_count {
     invariant every hour, so_far in worst {
-      identical(so_far, worst_up_to(constants, ambient, starts, prior_load, load, start - 1, hour))
+      identical(
+        so_far,
+        worst_up_to(constants, ambient, start_count, prior_load, load, start_index - 1, hour),
+      )
     }
 
-    later = heating.trajectory(ambient[start..start + hours])
+    later = heating.trajectory(ambient[start_index..start_index + hours])
     for hour, edit so_far in worst { so_far = so_far.worst_with(later[hour]) }
   }
 

@@ -38,12 +38,12 @@ test "the worst of several starts takes each hour's numbers from whichever is hi
   air: List<Celsius> = [50.0, 10.0, 20.0, 10.0]
   (first, second) =
     (simulate_outage(pole, air[..3], 500, 1500), simulate_outage(pole, air[1..], 500, 1500))
-  expect simulate_worst(pole, air, starts: 2, prior_load: 500, load: 1500)
+  expect simulate_worst(pole, air, start_count: 2, prior_load: 500, load: 1500)
     == [first[0], Hour { hot_spot: second[1].hot_spot, life_lost: first[1].life_lost }, first[2]]
 }
 
 test "a load that overflows the arithmetic is under no limit from several starts either" {
   extreme = Constants { ..pole, winding_exponent: 1e6, winding_time_minutes: each(5.0, 1e300) }
-  hours = simulate_worst(extreme, steady_air(30.0, 5), starts: 3, prior_load: 1000, load: 2000)
+  hours = simulate_worst(extreme, steady_air(30.0, 5), start_count: 3, prior_load: 1000, load: 2000)
   expect hours.size == 3 and not hours.any(hour => hour.hot_spot < F64.max_value())
 }

@@ -17,11 +17,11 @@ const pole = Constants {
 }
 
 // The most memory that's in use between calls, as a Simulator fills its cache and then replaces it.
-fn peak_memory(budget: Size, hours: Size, starts: StartCount = 1) -> Int {
+fn peak_memory(budget: Size, hours: Size, start_count: StartCount = 1) -> Int {
   limit = 1 << 30
   tasks.isolated(limits: tasks.Limits { memory: limit }, () => {
-    air: List<AirCelsius> = List.filled(starts - 1 + hours, 30.0)
-    var simulator = Simulator.new([pole], [air], budget, starts), peak = 0
+    air: List<AirCelsius> = List.filled(start_count - 1 + hours, 30.0)
+    var simulator = Simulator.new([pole], [air], budget, start_count), peak = 0
     for load in 0..3 * budget / trajectory_bytes + 3 {
       _ = simulator.trajectory(Outage { design: 0, profile: 0, prior_load: 1000 }, load)
       peak = max(peak, limit - (runtime.read(:memory_left) else panic("a limit is set")))
@@ -31,10 +31,12 @@ fn peak_memory(budget: Size, hours: Size, starts: StartCount = 1) -> Int {
   })
 }
 
-fn fits(budget: Size, hours: Size, starts: StartCount = 1) -> Bool {
-  added = peak_memory(budget, hours, starts) - peak_memory(0, hours, starts)
+fn fits(budget: Size, hours: Size, start_count: StartCount = 1) -> Bool {
+  added = peak_memory(budget, hours, start_count) - peak_memory(0, hours, start_count)
   if added > budget {
-    Log.line("a budget of {budget} took {added} bytes, for {hours} h outages and {starts} starts")
+    Log.line(
+      "a budget of {budget} took {added} bytes, for {hours} h outages and {start_count} starts"
+    )
   }
 
   added <= budget
@@ -47,8 +49,8 @@ fn main() -> u8 {
   var failures = 0
   for hours in 2..=longest_outage_hours {
     for kibibytes in 1..=140 {
-      for starts in [1, 5] {
-        if not fits(kibibytes * 1024, hours, starts) { failures += 1 }
+      for start_count in [1, 5] {
+        if not fits(kibibytes * 1024, hours, start_count) { failures += 1 }
       }
     }
   }

@@ -16,48 +16,49 @@ pub proof fn hours_ignore_later_air(
   claim every hour in 0..window { identical(short[hour], long[hour]) }
 }
 
-// The air that an outage meets from one of several starts, which is counted from 0.
-pub spec fn air_from(ambient: [Celsius], starts: Int, start: Int) -> [Celsius] {
-  require 0 <= start < starts <= ambient.size + 1
+// The air that an outage meets from one of several starts.
+pub spec fn air_from(ambient: [Celsius], start_count: Int, start_index: Int) -> [Celsius] {
+  require 0 <= start_index < start_count <= ambient.size + 1
 
-  ambient[start..start + (ambient.size - (starts - 1))]
+  ambient[start_index..start_index + (ambient.size - (start_count - 1))]
 }
 
 // One hour of the outage from one start.
 pub spec fn hour_from(
   constants: Constants,
   ambient: [Celsius],
-  starts: Int,
+  start_count: Int,
   prior_load: Load,
   load: Load,
-  start: Int,
+  start_index: Int,
   hour: Int,
 ) -> Hour {
-  require 0 <= start < starts, 0 <= hour <= ambient.size - starts
+  require 0 <= start_index < start_count, 0 <= hour <= ambient.size - start_count
 
-  air = air_from(ambient, starts, start)
+  air = air_from(ambient, start_count, start_index)
   Hour {
     hot_spot: air[hour] + peak_rise(constants, prior_load, load, hour),
     life_lost: life_lost_after(constants, air, prior_load, load, hour + 1),
   }
 }
 
-// The worst of that hour, over the starts up to `last`.
+// The worst of that hour, over the starts up to `last_index`.
 pub spec fn worst_up_to(
   constants: Constants,
   ambient: [Celsius],
-  starts: Int,
+  start_count: Int,
   prior_load: Load,
   load: Load,
-  last: Int,
+  last_index: Int,
   hour: Int,
 ) -> Hour {
-  require 0 <= last < starts, 0 <= hour <= ambient.size - starts
-  decreases last
+  require 0 <= last_index < start_count, 0 <= hour <= ambient.size - start_count
+  decreases last_index
 
-  own = hour_from(constants, ambient, starts, prior_load, load, last, hour)
-  if last == 0 { return own }
-  worst_up_to(constants, ambient, starts, prior_load, load, last - 1, hour).worst_with(own)
+  own = hour_from(constants, ambient, start_count, prior_load, load, last_index, hour)
+  if last_index == 0 { return own }
+  worst_up_to(constants, ambient, start_count, prior_load, load, last_index - 1, hour)
+    .worst_with(own)
 }
 
 pub spec fn Hour.is_within(self, limit: F64, allowance: F64) -> Bool {
@@ -67,31 +68,31 @@ pub spec fn Hour.is_within(self, limit: F64, allowance: F64) -> Bool {
 pub proof fn worst_stands_for_all(
   constants: Constants,
   ambient: [Celsius],
-  starts: Int,
+  start_count: Int,
   prior_load: Load,
   load: Load,
-  last: Int,
+  last_index: Int,
   hour: Int,
   limit: F64,
   allowance: F64,
 ) {
-  require 0 <= last < starts, 0 <= hour <= ambient.size - starts
-  decreases last
-  claim worst_up_to(constants, ambient, starts, prior_load, load, last, hour)
+  require 0 <= last_index < start_count, 0 <= hour <= ambient.size - start_count
+  decreases last_index
+  claim worst_up_to(constants, ambient, start_count, prior_load, load, last_index, hour)
       .is_within(limit, allowance)
-    == every start in 0..=last {
-      hour_from(constants, ambient, starts, prior_load, load, start, hour)
+    == every start_index in 0..=last_index {
+      hour_from(constants, ambient, start_count, prior_load, load, start_index, hour)
         .is_within(limit, allowance)
     }
 
-  if last > 0 {
+  if last_index > 0 {
     worst_stands_for_all(
       constants,
       ambient,
-      starts,
+      start_count,
       prior_load,
       load,
-      last - 1,
+      last_index - 1,
       hour,
       limit,
       allowance,
