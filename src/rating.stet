@@ -39,7 +39,9 @@ pub spec fn question(simulator: Simulator, outage: Outage, limits: Limits) -> Qu
 // The outage's profile is known, and has this start.
 pub spec fn Question.has_start(self, start_index: Int) -> Bool {
   air = @profiles.get(@outage.profile) else return false
-  0 <= start_index < @start_count and @start_count - 1 <= air.size <= Size.max_items()
+  0 <= start_index < @start_count
+    and thermal.outage_length(air, @start_count) >= 0
+    and air.size <= Size.max_items()
 }
 
 // The air that the outage meets from that start.

@@ -1,7 +1,8 @@
 // Simulates outages, and remembers their trajectories within a memory budget.
 import lru
 import ./thermal {
-  AirCelsius, Constants, Load, StartCount, StartIndex, Trajectory, simulate_outage, simulate_worst,
+  AirCelsius, Constants, Load, StartCount, StartIndex, Trajectory, outage_hours, outage_length,
+  simulate_outage, simulate_worst,
 }
 
 pub const longest_outage_hours = 24
@@ -35,7 +36,9 @@ pub type Simulator {
   cache: lru.Lru<Run, Trajectory>,
 }
   // No trajectory is longer than its charge allows for.
-  claim every air in @profiles { 0 <= air.size - (@start_count - 1) <= longest_outage_hours }
+  claim every air in @profiles {
+    0 <= outage_length(air, @start_count) <= longest_outage_hours
+  }
 
   // Each remembered trajectory is the one that its own key would simulate.
   claim every entry in @cache.entries {
@@ -63,7 +66,7 @@ pub spec fn fresh_trajectory(
   load: Load,
 ) -> Trajectory {
   require outage.design < designs.size, outage.profile < profiles.size
-  require start_count - 1 <= profiles[outage.profile].size
+  require outage_length(profiles[outage.profile], start_count) >= 0
 
   simulate_worst(
     designs[outage.design],
@@ -80,7 +83,7 @@ pub fn Simulator.new(
   budget: Size,
   start_count: StartCount = 1,
 ) -> Simulator {
-  require profiles.all(air => 0 <= air.size - (start_count - 1) <= longest_outage_hours)
+  require profiles.all(air => 0 <= outage_hours(air, start_count) <= longest_outage_hours)
 
   claim identical(result.designs, old designs) and identical(result.profiles, old profiles)
   claim result.start_count == start_count and result.budget == budget
@@ -110,7 +113,7 @@ pub fn Simulator.summary(self) -> Text {
 pub fn Simulator.covers(self, outage: Outage, hours: Size) -> Bool {
   outage.design < @designs.size
     and outage.profile < @profiles.size
-    and hours <= @profiles[outage.profile].size - (@start_count - 1)
+    and hours <= outage_hours(@profiles[outage.profile], @start_count)
 }
 
 pub fn Simulator.trajectory(edit self, outage: Outage, load: Load) -> Trajectory {

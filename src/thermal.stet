@@ -154,9 +154,16 @@ fn Hour.worst_with(self, other: Hour) -> Hour {
   }
 }
 
-// Simulates outages of one length that begin in each of `ambient`'s first `start_count` hours, so
-// that the last of them ends where `ambient` does. Each hour of the result has the highest hot-spot
-// and the most lost life of any of them, so it's within a limit just when they all are.
+// The length of the outages that begin in each of `ambient`'s first `start_count` hours, where the
+// last of them ends as `ambient` does.
+pub fn outage_hours(ambient: [Celsius], start_count: StartCount) -> Int {
+  claim result == outage_length(ambient, start_count)
+
+  ambient.size - (start_count - 1)
+}
+
+// Simulates an outage from each start. Each hour of the result has the highest hot-spot and the
+// most lost life of any of them, so it's within a limit just when they all are.
 pub fn simulate_worst(
   constants: Constants,
   ambient: [Celsius],
@@ -164,9 +171,9 @@ pub fn simulate_worst(
   prior_load: Load,
   load: Load,
 ) -> Trajectory {
-  require start_count - 1 <= ambient.size
+  require outage_hours(ambient, start_count) >= 0
 
-  claim result.size == ambient.size - (start_count - 1)
+  claim result.size == outage_length(ambient, start_count)
   claim every hour, worst in result {
     identical(
       worst,
@@ -174,7 +181,7 @@ pub fn simulate_worst(
     )
   }
 
-  hours = ambient.size - (start_count - 1)
+  hours = outage_hours(ambient, start_count)
   heating = Heating.new(constants, prior_load, load)
   var worst = heating.trajectory(ambient[..hours])
   for start_index in 1..start_count {

@@ -16,11 +16,17 @@ pub proof fn hours_ignore_later_air(
   claim every hour in 0..window { identical(short[hour], long[hour]) }
 }
 
+// How many hours each start's outage lasts. It's what claims say for `outage_hours`, and is kept
+// apart so that a slip in the code can't change them too.
+pub spec fn outage_length(ambient: [Celsius], start_count: Int) -> Int {
+  ambient.size - (start_count - 1)
+}
+
 // The air that an outage meets from one of several starts.
 pub spec fn air_from(ambient: [Celsius], start_count: Int, start_index: Int) -> [Celsius] {
-  require 0 <= start_index < start_count <= ambient.size + 1
+  require 0 <= start_index < start_count, outage_length(ambient, start_count) >= 0
 
-  ambient[start_index..start_index + (ambient.size - (start_count - 1))]
+  ambient[start_index..start_index + outage_length(ambient, start_count)]
 }
 
 // One hour of the outage from one start.
@@ -33,7 +39,7 @@ pub spec fn hour_from(
   start_index: Int,
   hour: Int,
 ) -> Hour {
-  require 0 <= start_index < start_count, 0 <= hour <= ambient.size - start_count
+  require 0 <= start_index < start_count, 0 <= hour < outage_length(ambient, start_count)
 
   air = air_from(ambient, start_count, start_index)
   Hour {
@@ -52,7 +58,7 @@ pub spec fn worst_up_to(
   last_index: Int,
   hour: Int,
 ) -> Hour {
-  require 0 <= last_index < start_count, 0 <= hour <= ambient.size - start_count
+  require 0 <= last_index < start_count, 0 <= hour < outage_length(ambient, start_count)
   decreases last_index
 
   own = hour_from(constants, ambient, start_count, prior_load, load, last_index, hour)
@@ -76,7 +82,7 @@ pub proof fn worst_stands_for_all(
   limit: F64,
   allowance: F64,
 ) {
-  require 0 <= last_index < start_count, 0 <= hour <= ambient.size - start_count
+  require 0 <= last_index < start_count, 0 <= hour < outage_length(ambient, start_count)
   decreases last_index
   claim worst_up_to(constants, ambient, start_count, prior_load, load, last_index, hour)
       .is_within(limit, allowance)
