@@ -1,9 +1,5 @@
 import random
-import ./samples { fleet_header, pole }
-
-const pole_cells = "55,25,4,0.8,0.8,3,5"
-
-fn parse_rows(rows: [Text]) -> Fleet { parse("{fleet_header}\n{rows.join("\n")}\n") }
+import ./samples { fleet_header, fleet_of, pole, pole_row, t101 }
 
 fn problem_in(text: Str, with_nameplates: Bool = false) -> Text {
   _ = parse(text, with_nameplates) catch e { return "{e}" }
@@ -18,13 +14,14 @@ test "each column goes to its own field" {
 }
 
 test "beside a prior_load column, other loads are ignored" {
-  fleet = parse("peak_load,{fleet_header}\n1300,T1,pole,{pole_cells},140,750\n")
-  expect fleet.transformers[0].prior_load == 750
+  fleet = parse("peak_load,{fleet_header}\n1300,{t101}\n")
+  expect fleet.transformers[0].prior_load == 700
 }
 
 test "a spreadsheet's export is read" {
   header = "\u{feff}Feeder, {fleet_header.upper_ascii()}"
-  fleet = parse("{header}\r\nnorth, T1 ,pole,{pole_cells}, 140,700\r\n,,,,,,,,,,,\r\n")
+  row = pole_row(" T1 ", limit: " 140")
+  fleet = parse("{header}\r\nnorth,{row}\r\n,,,,,,,,,,,\r\n")
   expect fleet.transformers.map(transformer => transformer.id) == ["T1"]
 }
 
@@ -44,7 +41,7 @@ fn mistyped(heading: Str, slip: Slip, position: u8) -> Text {
 }
 
 test "a mistyped heading never changes a transformer's values" (slip: Slip, position: u8) {
-  row = "T1,pole,{pole_cells},140,1300"
+  row = pole_row("T1", prior_load: "1300")
   var headings = csv.column_names<Row>()
   intended = parse("{headings.join(",")}\n{row}\n")
 
@@ -57,7 +54,7 @@ test "a mistyped heading never changes a transformer's values" (slip: Slip, posi
 // Whatever the other headings are, no value is assumed for a column that isn't there.
 test "a file that lacks any one column is refused, by that column's name" (other: Text?) {
   var headings = csv.column_names<Row>()
-  var cells = "T1,pole,{pole_cells},140,1300".split(',').map(cell => copy cell)
+  var cells = pole_row("T1", prior_load: "1300").split(',').map(cell => copy cell)
   column = each(0..headings.size)
   lacking = copy headings[column]
   if other is some(heading) {
@@ -73,24 +70,20 @@ test "a file that lacks any one column is refused, by that column's name" (other
 }
 
 test "a design is shared within a class, whatever the limits, and never between classes" {
-  fleet = parse_rows([
-    "A,pole,{pole_cells},140,700",
-    "B,pad,{pole_cells},140,700",
-    "C,pole,{pole_cells},160,700",
-  ])
+  fleet = parse(fleet_of([pole_row("A"), pole_row("B", class: "pad"), pole_row("C", limit: "160")]))
   expect fleet.transformers.map(transformer => transformer.design) == [0, 1, 0]
 }
 
 test "a transformer that differs from its class in any constant has its own design" {
-  var cells: List<Text> = pole_cells.split(',').map(cell => copy cell)
-  cells[each(0..7)] = "1.5"
-  fleet = parse_rows(["A,pole,{pole_cells},140,700", "B,pole,{cells.join(",")},140,700"])
+  var cells: List<Text> = pole_row("B").split(',').map(cell => copy cell)
+  cells[each(2..9)] = "1.5"  // The seven constants follow the id and the class.
+  fleet = parse(fleet_of([pole_row("A"), cells.join(",")]))
   expect fleet.transformers[1].design == 1 and fleet.designs[1] != pole
 }
 
 test "a constant has to be a number above 0" {
   bad = each("0", "-1", "nan", "inf", "1e999", "", "hot")
-  expect parse_rows(["A,pole,55,25,4,0.8,0.8,{bad},5,140,700"]) fails csv.RecordError {
+  expect parse(fleet_of([pole_row("A", oil_time_hours: bad)])) fails csv.RecordError {
     column: "oil_time_hours",
     line: 2,
     ..,
@@ -98,19 +91,17 @@ test "a constant has to be a number above 0" {
 }
 
 test "a mistake is reported with its place" {
-  row = "A,pole,{pole_cells},140,700"
   expect problem_in("{fleet_header}\n") == "there are no transformers"
-  expect problem_in("{fleet_header}\n{row}\n{row}\n")
+  expect problem_in(fleet_of([t101, t101]))
     == "id: is the same as an earlier transformer's, on line 3"
-  expect problem_in("{fleet_header}\nA, ,{pole_cells},140,700\n")
-    == "class: can't be blank, on line 2"
-  expect problem_in("{fleet_header}\nA,pole\n")
+  expect problem_in(fleet_of([pole_row("A", class: " ")])) == "class: can't be blank, on line 2"
+  expect problem_in(fleet_of(["A,pole"]))
     == "a row has a different number of cells than the header, on line 2"
-  expect problem_in("{fleet_header}\nA,pole,{pole_cells},140,0.75\n")
+  expect problem_in(fleet_of([pole_row("A", prior_load: "0.75")]))
     == "prior_load: must be a whole number, on line 2"
-  expect problem_in("{fleet_header}\nA,pole,{pole_cells},140,-1\n")
+  expect problem_in(fleet_of([pole_row("A", prior_load: "-1")]))
     == "prior_load: must be 0 or more, on line 2"
-  expect problem_in("{fleet_header}\nA,pole,{pole_cells},140,\n")
+  expect problem_in(fleet_of([pole_row("A", prior_load: "")]))
     == "prior_load: is empty, but must be a whole number, on line 2"
   expect problem_in("id,class\nA,pole\n")
     == "top_oil_rise: there's no column with this name, on line 2"
@@ -119,7 +110,7 @@ test "a mistake is reported with its place" {
 // Transformers that differ only in their ids and nameplates.
 fn file_with_nameplates(heading: Str, cells: [Str]) -> Text {
   var text = "{heading},{fleet_header}\n"
-  for position, cell in cells { text.add("{cell},T{position},pole,{pole_cells},140,700\n") }
+  for position, cell in cells { text.add("{cell},{pole_row("T{position}")}\n") }
   text
 }
 
@@ -164,7 +155,7 @@ fn draw_lines(edit rng: random.Rng, units: Int, marked: Size) -> List<Text> {
 
   var lines: List<Text> = [columns.join(",")]
   for n in 1..=units {
-    row = "T{n},pole,55,25,4,0.8,0.8,{n},5,{140 + n},{700 + n}"
+    row = pole_row("T{n}", oil_time_hours: "{n}", limit: "{140 + n}", prior_load: "{700 + n}")
     values = row.split(',').list()
     var cells: List<Text> = columns.map(column => {
       if known.find(column) is some(at) { values[at] } else { notes[rng.below(notes.size)] }

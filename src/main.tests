@@ -3,14 +3,14 @@ import csv
 import random
 import server/scenarios { CommandResult, run_command, start_command }
 import ./drawn { draw_run, draw_run_with_start }
-import ./samples { fleet_header, warning }
+import ./samples { fleet_header, fleet_of, pole_row, t101, t101_heading, warning }
 
 const fleet_file = """
   {fleet_header}
-  A,pole,55,25,4,0.8,0.8,3,5,180,700
+  {pole_row("A", class: "pole")}
   B,pad,50,28,6.5,0.9,1,4.5,8,180,700
-  C,pole,55,25,4,0.8,0.8,3,5,140,700
-  D,pole,55,25,4,0.8,0.8,3,5,180,1000
+  {pole_row("C", class: "pole", limit: "140")}
+  {pole_row("D", class: "pole", prior_load: "1000")}
   """
 
 const air_file = "hour,hot,cold\n1,38,-5\n2,40,-8\n3,41,-9\n4,36,-9\n"
@@ -215,14 +215,12 @@ test "a bad file is named, and no table is printed" with scenarios {
     expect run_command("fleet air")
       == refusal("air: the profiles last 4 h, which is less than the 24 h window")
 
-    scenarios.write_file("late", fleet_file + "\nE,pole,55,25,4,0.8,0.8,0,5,180,700")
+    scenarios.write_file("late", fleet_file + "\n" + pole_row("E", oil_time_hours: "0"))
     expect run_command("late air --windows 2")
       == refusal("late: oil_time_hours: must be a number above 0, on line 6")
   })
 }
 
-// The cells between a transformer's id and its prior load.
-const unit_cells = "p,55,25,4,0.8,0.8,3,5,180"
 const heat_wave = "hour,heat wave\n1,41\n2,41\n3,41\n4,40\n"
 
 fn rate_in_heat_wave(fleet: Str, options: Str) -> CommandResult {
@@ -238,7 +236,7 @@ fn rate_in_heat_wave(fleet: Str, options: Str) -> CommandResult {
 
 test "a file with no prior_load column is refused" with scenarios {
   header = fleet_header.trim_suffix(",prior_load")
-  expect rate_in_heat_wave("{header}\nA,{unit_cells}\n", "--windows 2")
+  expect rate_in_heat_wave(fleet_of([t101.trim_suffix(",700")], header), "--windows 2")
     == refusal("fleet: prior_load: there's no column with this name, on line 2")
 }
 
@@ -253,20 +251,21 @@ test "a prior load under any other heading is refused" with scenarios {
     "preload",
   )
   header = fleet_header.replace("prior_load", heading)
-  expect rate_in_heat_wave("{header}\nA,{unit_cells},1300\n", "--windows 2") == refusal(
-    "fleet: prior_load: there's no column with this name "
-      + "(no field matches '{heading.lower_ascii()}'), on line 2"
-  )
+  expect rate_in_heat_wave(fleet_of([pole_row("A", prior_load: "1300")], header), "--windows 2")
+    == refusal(
+      "fleet: prior_load: there's no column with this name "
+        + "(no field matches '{heading.lower_ascii()}'), on line 2"
+    )
 }
 
 test "prior_load is read in any case, whatever the other headings are" with scenarios {
   header = fleet_header.replace("prior_load", " Prior_Load ")
-  fleet = "{header},priority,peak_load_kva\nA,{unit_cells},1300,1,40\n"
+  fleet = "{header},priority,peak_load_kva\n{pole_row("A", prior_load: "1300")},1,40\n"
   expect rate_in_heat_wave(fleet, "--windows 2,4") == CommandResult {
     stdout: """
       {title}
 
-      A: class p, hot-spot limit 180 °C, prior load 1300
+      A: class pole-25, hot-spot limit 180 °C, prior load 1300
       profile     2 h   4 h
       heat wave  1331  1197
 
@@ -276,12 +275,12 @@ test "prior_load is read in any case, whatever the other headings are" with scen
 
 test "a prior load in percent or per unit is read as per mille, with a warning" with scenarios {
   (cell, per_mille, rating) = each(("130", 130, 1726), ("1.0", 1, 1731))
-  expect rate_in_heat_wave("{fleet_header}\nA,{unit_cells},{cell}\n", "--windows 2")
+  expect rate_in_heat_wave(fleet_of([pole_row("A", prior_load: cell)]), "--windows 2")
     == CommandResult {
       stdout: """
         {title}
 
-        A: class p, hot-spot limit 180 °C, prior load {per_mille}
+        A: class pole-25, hot-spot limit 180 °C, prior load {per_mille}
         profile     2 h
         heat wave  {rating}
 
@@ -293,28 +292,28 @@ test "a prior load in percent or per unit is read as per mille, with a warning" 
 test "the warning counts the prior loads from 1 to 199, and names the first" with scenarios {
   fleet = """
     {fleet_header}
-    A,{unit_cells},0
-    B,{unit_cells},199
-    C,{unit_cells},200
-    D,{unit_cells},1
+    {pole_row("A", prior_load: "0")}
+    {pole_row("B", prior_load: "199")}
+    {pole_row("C", prior_load: "200")}
+    {pole_row("D", prior_load: "1")}
     """
   expect rate_in_heat_wave(fleet, "--windows 2,4") == CommandResult {
     stdout: """
       {title}
 
-      A: class p, hot-spot limit 180 °C, prior load 0
+      A: class pole-25, hot-spot limit 180 °C, prior load 0
       profile     2 h   4 h
       heat wave  1731  1488
 
-      B: class p, hot-spot limit 180 °C, prior load 199
+      B: class pole-25, hot-spot limit 180 °C, prior load 199
       profile     2 h   4 h
       heat wave  1720  1482
 
-      C: class p, hot-spot limit 180 °C, prior load 200
+      C: class pole-25, hot-spot limit 180 °C, prior load 200
       profile     2 h   4 h
       heat wave  1720  1482
 
-      D: class p, hot-spot limit 180 °C, prior load 1
+      D: class pole-25, hot-spot limit 180 °C, prior load 1
       profile     2 h   4 h
       heat wave  1731  1488
 
@@ -323,7 +322,7 @@ test "the warning counts the prior loads from 1 to 199, and names the first" wit
   }
 }
 
-const light_fleet = "{fleet_header}\nA,{unit_cells},130\n"
+const light_fleet = fleet_of([pole_row("A", prior_load: "130")])
 
 test "the warning comes before the report for --stats" with scenarios {
   expect rate_in_heat_wave(light_fleet, "--windows 2 --min-load 900 --max-load 900 --stats").stderr
@@ -334,7 +333,7 @@ test "the warning is one line, with the whole id" with scenarios {
   long = "T".repeat(2000)
   (id, shown) =
     each(("Elm St, é", "Elm St, é"), ("A\n\u{1b}[2J", `A\x0a\x1b[2J`), (long[..], long[..]))
-  fleet = "{fleet_header}\n\"{id}\",{unit_cells},130\n"
+  fleet = fleet_of([pole_row("\"{id}\"", prior_load: "130")])
   expect rate_in_heat_wave(fleet, "--windows 2").stderr == warning(1, 1, shown)
 }
 
@@ -377,10 +376,6 @@ const icy_day: List<Int> = [
 
 const two_days: List<Int> = hot_day.map(celsius => celsius - 8) + hot_day
 const forecast: List<Int> = copy two_days[..30]
-
-const pole_cells = "pole-25,55,25,4,0.8,0.8,3,5"
-const t101 = "T-101,{pole_cells},180,700"
-const t101_heading = "T-101: class pole-25, hot-spot limit 180 °C, prior load 700"
 
 // `names` is the header after `hour`, and has a name for each of `profiles`.
 fn rate_in(
@@ -454,7 +449,7 @@ test "a span goes round the end, and a tie names the first start in its order" w
 }
 
 test "a start is named under none, and not under the top of the range" with scenarios {
-  rows = "A,{pole_cells},180,100\nB,{pole_cells},140,1250"
+  rows = "{pole_row("A", prior_load: "100")}\n{pole_row("B", limit: "140", prior_load: "1250")}"
   options = "--start any --windows 2,12 --min-load 1000 --max-load 1650"
   expect rate_in(rows, "heat wave,ice storm", [hot_day, icy_day], options) == CommandResult {
     stdout: """
@@ -480,7 +475,7 @@ test "a start is named under none, and not under the top of the range" with scen
 }
 
 test "two days repeat, and no budget changes a load or a named start" with scenarios {
-  rows = "{t101}\nT-102,{pole_cells},160,700"
+  rows = "{t101}\n{pole_row("T-102", limit: "160")}"
   options = "--start any --windows 2,24 --memory {each("0", "9K", "12K", "64M")}"
   expect rate_in(rows, "two days", [two_days], options) == CommandResult {
     stdout: """
@@ -634,7 +629,7 @@ test "transformers of one class have their own kVA, which can widen a column" wi
 
 test "none has no kVA, and the range and the prior load stay in per mille" with scenarios {
   options = "--kva --windows 2,8,24 --min-load 1200 --max-load 1500"
-  expect rate_with_nameplates("T-7,pole-50,55,25,4,0.8,0.8,3,5,180,150,50", options)
+  expect rate_with_nameplates("{pole_row("T-7", class: "pole-50", prior_load: "150")},50", options)
     == CommandResult {
       stdout: """
         {title.replace("0 to 3000", "1200 to 1500")}
@@ -651,7 +646,7 @@ test "none has no kVA, and the range and the prior load stay in per mille" with 
 
 // 1561 per mille of 500 kVA is 780.5, and 781 kVA would be 1562.
 test "the kVA aren't rounded up to a load that fails" with scenarios {
-  row = "T-102,{pole_cells},160,700,500"
+  row = "{pole_row("T-102", limit: "160")},500"
   expect rate_with_nameplates(row, "--kva --windows 2").stdout
     .ends_with("heat wave  1561\n  kVA       780\n")
   expect rate_with_nameplates(row, "--kva --windows 2 --min-load 1562").stdout
@@ -664,7 +659,7 @@ test "the kVA aren't rounded up past --max-load" with scenarios {
 }
 
 test "without --kva, the nameplates are ignored" with scenarios {
-  rows = "{t101},{each("unknown", "25")}\nT-102,{pole_cells},160,700,"
+  rows = "{t101},{each("unknown", "25")}\n{pole_row("T-102", limit: "160")},"
   expect rate_with_nameplates(rows, "--windows 2,24") == CommandResult {
     stdout: """
       {title}
@@ -684,22 +679,20 @@ test "without --kva, the nameplates are ignored" with scenarios {
 test "--kva refuses a missing, blank or bad nameplate" with scenarios {
   expect rate_in(t101, "heat wave", [from_peak], "--kva")
     == refusal("fleet: nameplate_kva: there's no column with this name, and --kva needs one")
-  expect rate_with_nameplates("{t101},25\nT-102,{pole_cells},160,700,", "--kva")
+  expect rate_with_nameplates("{t101},25\n{pole_row("T-102", limit: "160")},", "--kva")
     == refusal("fleet: nameplate_kva: is empty, but must be a number, on line 3")
   expect rate_with_nameplates("{t101},0", "--kva")
     == refusal("fleet: nameplate_kva: must be a number above 0 and at most 1000000, on line 2")
 }
 
-fn with_oil_time(hours: Str) -> Text { t101.replace(",3,5,", ",{hours},5,") }
-
 test "an oil time constant above 24 h is refused" with scenarios {
-  row = with_oil_time(each("180", "24.000001"))
+  row = pole_row("T-101", oil_time_hours: each("180", "24.000001"))
   expect rate_in(row, "heat wave", [from_peak], "--windows 2")
     == refusal("fleet: oil_time_hours: must be at most 24 hours, on line 2")
 }
 
 test "an oil time constant of exactly 24 h is rated" with scenarios {
-  expect rate_in(with_oil_time("24"), "heat wave", [from_peak], "--windows 2")
+  expect rate_in(pole_row("T-101", oil_time_hours: "24"), "heat wave", [from_peak], "--windows 2")
     == CommandResult { stdout: "{title}\n\n{t101_heading}\nprofile     2 h\nheat wave  1999\n" }
 }
 
@@ -727,7 +720,7 @@ test "air at exactly -90 °C is rated" with scenarios {
 }
 
 test "a hot-spot limit may be below -90 °C" with scenarios {
-  expect rate_in("A,{pole_cells},-272,700", "heat wave", [from_peak], "--windows 2").stdout
+  expect rate_in(pole_row("A", limit: "-272"), "heat wave", [from_peak], "--windows 2").stdout
     .ends_with("hot-spot limit -272 °C, prior load 700\nprofile     2 h\nheat wave  none\n")
 }
 
@@ -736,15 +729,15 @@ fn joined_rows(line: Int) -> CommandResult {
 }
 
 test "ditto marks for the class are refused" with scenarios {
-  rows = "{t101}\nB,\",55,25,4,0.8,0.8,3,5,160,1100\nC,\",55,25,4,0.8,0.8,3,5,180,700"
+  rows = "{t101}\n{pole_row("B", class: "\"", limit: "160", prior_load: "1100")}\n{pole_row("C", class: "\"")}"
   expect rate_in(rows, "heat wave", [from_peak], "--windows 2") == joined_rows(3)
 }
 
 test "ditto marks in unused columns are refused" with scenarios {
   rows = """
     {t101},F7,Elm,rusty
-    B,{pole_cells},180,700,",","
-    C,{pole_cells},160,1100,",","
+    {pole_row("B")},",","
+    {pole_row("C", limit: "160", prior_load: "1100")},",","
     """
   header = "{fleet_header},feeder,street,notes"
   expect rate_in(rows, "heat wave", [from_peak], "--windows 2", header) == joined_rows(3)
@@ -752,9 +745,9 @@ test "ditto marks in unused columns are refused" with scenarios {
 
 test "a note may have line breaks, commas and quotation marks" with scenarios {
   rows = """
-    A,pole-25,55,25,4,0.8,0.8,24,5,180,700,"rusty\nsee 1,2,3,4,5,6,7,8,9,10,11"
-    B,{pole_cells},160,1100,"1,2,3,4,5,6,7,8,9,10,11,12,13"
-    C,{pole_cells},180,700,"\"\""
+    {pole_row("A", oil_time_hours: "24")},"rusty\nsee 1,2,3,4,5,6,7,8,9,10,11"
+    {pole_row("B", limit: "160", prior_load: "1100")},"1,2,3,4,5,6,7,8,9,10,11,12,13"
+    {pole_row("C")},"\"\""
     """
   (air, header) = ([List.filled(2, 41), List.filled(2, -90)], "{fleet_header},notes")
   expect rate_in(rows, "heat\u{a0}wave,polar", air, "--windows 2", header) == CommandResult {
@@ -815,10 +808,7 @@ test "repeating --kva or --stats changes nothing" with scenarios {
 
 test "a profile's name that would be blank as an id is refused" with scenarios {
   name = each("  ", "\u{a0}", " \u{a0}\t", "\u{2003}", "\u{3000}", "\u{200b}", "\u{feff}")
-  expect fleet.parse("{fleet_header}\n{name},{pole_cells},180,700") fails csv.RecordError {
-    column: "id",
-    ..,
-  }
+  expect fleet.parse("{fleet_header}\n{pole_row(name)}") fails csv.RecordError { column: "id", .. }
 
   expect rate_t101_in("hour,{name}\n1,41\n2,41\n")
     == refusal("air: the header must be `hour`, and then a name for each profile")
