@@ -2,8 +2,11 @@
 import csv
 import random
 import server/scenarios { CommandResult, run_command, start_command }
-import ./drawn { draw_run, draw_run_with_start }
-import ./samples { fleet_header, fleet_of, pole_row, t101, t101_heading, warning }
+import ./drawn { Run, draw_run, draw_run_with_start }
+import ./samples {
+  air_of, fleet_header, fleet_of, from_peak, heat_wave, hot_day, icy_day, light_fleet, pole_row,
+  short_heat_wave, t101, t101_heading, warning,
+}
 
 const fleet_file = """
   {fleet_header}
@@ -44,8 +47,15 @@ const expected = """
 
   """
 
-fn with_tool(scene: fn()) {
-  scenarios.run(main, autostart: false, files: [("fleet", fleet_file), ("air", air_file)], scene)
+// Runs the scene on a machine where the two files are named `fleet` and `air`.
+fn with_files(fleet: [u8], air: [u8], scene: fn()) {
+  scenarios.run(main, autostart: false, files: [("fleet", fleet), ("air", air)], scene)
+}
+
+fn rate(fleet: [u8], air: [u8], options: Str) -> CommandResult {
+  var result = CommandResult {}
+  with_files(fleet, air, () => { result = run_command("fleet air {options}") })
+  result
 }
 
 fn refusal(message: Str) -> CommandResult {
@@ -54,43 +64,37 @@ fn refusal(message: Str) -> CommandResult {
 
 test "the tables are the same under any budget" with scenarios {
   memory = each("0", "1K", "5K", "9K", "13K", "64M")
-  with_tool(() => {
-    expect run_command("fleet air --windows 2,4 --memory {memory}")
-      == CommandResult { stdout: expected }
-  })
+  expect rate(fleet_file, air_file, "--windows 2,4 --memory {memory}")
+    == CommandResult { stdout: expected }
+}
+
+fn rate_drawn(drawn: Run) -> CommandResult {
+  rate(drawn.fleet_file(), drawn.air_file(), drawn.options())
+}
+
+fn expect_the_models_tables(drawn: Run) {
+  result = rate_drawn(drawn)
+  expect result.exit_code == 0 and result.stderr == drawn.expected_warning()
+  expect result.stdout.lines().map(line => line.words().list().join(" ")) == drawn.expected_lines()
 }
 
 test "the whole output agrees with the model, on drawn files and options" (seed: u64)
     with scenarios {
   var rng = random.new(seed)
-  drawn = draw_run(edit rng)
-  with_tool(() => {
-    scenarios.write_file("fleet", drawn.fleet_file())
-    scenarios.write_file("air", drawn.air_file())
-    result = run_command("fleet air {drawn.options()}")
-    expect result.exit_code == 0 and result.stderr == drawn.expected_warning()
-    expect result.stdout.lines().map(line => line.words().list().join(" "))
-      == drawn.expected_lines()
-  })
+  expect_the_models_tables(draw_run(edit rng))
 }
 
 test "the whole output agrees with the model, from drawn starts" (seed: u64) with scenarios {
   set_time_limit(120s)
   var rng = random.new(seed)
   drawn = draw_run_with_start(edit rng)
-  with_tool(() => {
-    scenarios.write_file("fleet", drawn.fleet_file())
-    scenarios.write_file("air", drawn.air_file())
-    result = run_command("fleet air {drawn.options()}")
-    if drawn.is_refused() {
-      expect result.exit_code == 2 and result.stdout.is_empty()
-      expect result.stderr.starts_with("loadtables: --start: ") and result.stderr.count("\n") == 1
-    } else {
-      expect result.exit_code == 0 and result.stderr == drawn.expected_warning()
-      expect result.stdout.lines().map(line => line.words().list().join(" "))
-        == drawn.expected_lines()
-    }
-  })
+  if drawn.is_refused() {
+    result = rate_drawn(drawn)
+    expect result.exit_code == 2 and result.stdout.is_empty()
+    expect result.stderr.starts_with("loadtables: --start: ") and result.stderr.count("\n") == 1
+  } else {
+    expect_the_models_tables(drawn)
+  }
 }
 
 test "the whole output agrees with the model, with drawn nameplates" (seed: u64) with scenarios {
@@ -99,14 +103,7 @@ test "the whole output agrees with the model, with drawn nameplates" (seed: u64)
   var drawn = draw_run_with_start(edit rng)
   if drawn.is_refused() { drawn = draw_run(edit rng) }
   drawn.draw_nameplates(edit rng)
-  with_tool(() => {
-    scenarios.write_file("fleet", drawn.fleet_file())
-    scenarios.write_file("air", drawn.air_file())
-    result = run_command("fleet air {drawn.options()}")
-    expect result.exit_code == 0 and result.stderr == drawn.expected_warning()
-    expect result.stdout.lines().map(line => line.words().list().join(" "))
-      == drawn.expected_lines()
-  })
+  expect_the_models_tables(drawn)
 }
 
 test "the whole output agrees with the model, near the limits on oil and air" (seed: u64)
@@ -114,27 +111,19 @@ test "the whole output agrees with the model, near the limits on oil and air" (s
   var rng = random.new(seed)
   var drawn = draw_run(edit rng)
   drawn.draw_near_limits(edit rng)
-  with_tool(() => {
-    scenarios.write_file("fleet", drawn.fleet_file())
-    scenarios.write_file("air", drawn.air_file())
-    result = run_command("fleet air {drawn.options()}")
-    if drawn.expected_refusal() is some(stderr) {
-      expect result == CommandResult { exit_code: 2, stderr }
-    } else {
-      expect result.exit_code == 0 and result.stderr == drawn.expected_warning()
-      expect result.stdout.lines().map(line => line.words().list().join(" "))
-        == drawn.expected_lines()
-    }
-  })
+  if drawn.expected_refusal() is some(stderr) {
+    expect rate_drawn(drawn) == CommandResult { exit_code: 2, stderr }
+  } else {
+    expect_the_models_tables(drawn)
+  }
 }
 
 test "a line of spaces, or a blank row above the header, is skipped" with scenarios {
-  (name, text) = each(("fleet", fleet_file), ("air", air_file))
-  padded = each("{text}\n  \n", ",,\n{text}")
-  with_tool(() => {
-    scenarios.write_file(name, padded)
-    expect run_command("fleet air --windows 2,4") == CommandResult { stdout: expected }
-  })
+  (above, below) = each(("", "\n  \n"), (",,\n", ""))
+  expect rate("{above}{fleet_file}{below}", air_file, "--windows 2,4")
+    == CommandResult { stdout: expected }
+  expect rate(fleet_file, "{above}{air_file}{below}", "--windows 2,4")
+    == CommandResult { stdout: expected }
 }
 
 fn with_blank_rows(text: Str, edit rng: random.Rng) -> Text {
@@ -151,66 +140,55 @@ fn with_blank_rows(text: Str, edit rng: random.Rng) -> Text {
 test "blank rows of any width, anywhere in either file, change nothing" (seed: u64) with scenarios {
   var rng = random.new(seed)
   (units, air) = (with_blank_rows(fleet_file, edit rng), with_blank_rows(air_file, edit rng))
-  with_tool(() => {
-    scenarios.write_file("fleet", units)
-    scenarios.write_file("air", air)
-    expect run_command("fleet air --windows 2,4") == CommandResult { stdout: expected }
-  })
+  expect rate(units, air, "--windows 2,4") == CommandResult { stdout: expected }
 }
 
 test "windows are sorted, and shown once" with scenarios {
-  with_tool(() => {
-    expect run_command("fleet air --windows 4,2,4").stdout == expected
-  })
+  expect rate(fleet_file, air_file, "--windows 4,2,4").stdout == expected
 }
 
 test "the allowance and the range are the planner's" with scenarios {
-  with_tool(() => {
-    result = run_command("fleet air --windows 2,4 --allowance 12.5 --min-load 1200 --max-load 1700")
-    expect result.stdout.starts_with("""
-      Highest load in per mille of nameplate, searched from 1200 to 1700, losing at most 12.5 h of life
+  result =
+    rate(fleet_file, air_file, "--windows 2,4 --allowance 12.5 --min-load 1200 --max-load 1700")
+  expect result.stdout.starts_with("""
+    Highest load in per mille of nameplate, searched from 1200 to 1700, losing at most 12.5 h of life
 
-      A: class pole, hot-spot limit 180 °C, prior load 700
-      profile   2 h   4 h
-      hot      1278  none
-      cold     1700  1591
-      """)
-  })
+    A: class pole, hot-spot limit 180 °C, prior load 700
+    profile   2 h   4 h
+    hot      1278  none
+    cold     1700  1591
+    """)
 }
 
 // With one load to try, there are two profiles for each of three designs and starting states.
 test "--stats shows what the budget saved" with scenarios {
-  with_tool(() => {
-    command = "fleet air --windows 2,4 --min-load 900 --max-load 900 --stats"
-    expect run_command("{command} --memory 1M").stderr
-      == "6 trajectories simulated, 10 reused, 14336 of 1048576 bytes used\n"
-    expect run_command("{command} --memory 10692").stderr
-      == "8 trajectories simulated, 8 reused, 10240 of 10692 bytes used\n"
-    expect run_command("{command} --memory 2500").stderr
-      == "16 trajectories simulated, 0 reused, 0 of 2500 bytes used\n"
-    expect run_command(command).stderr
-      == "6 trajectories simulated, 10 reused, 14336 of 67108864 bytes used\n"
-  })
+  options = "--windows 2,4 --min-load 900 --max-load 900 --stats"
+  expect rate(fleet_file, air_file, "{options} --memory 1M").stderr
+    == "6 trajectories simulated, 10 reused, 14336 of 1048576 bytes used\n"
+  expect rate(fleet_file, air_file, "{options} --memory 10692").stderr
+    == "8 trajectories simulated, 8 reused, 10240 of 10692 bytes used\n"
+  expect rate(fleet_file, air_file, "{options} --memory 2500").stderr
+    == "16 trajectories simulated, 0 reused, 0 of 2500 bytes used\n"
+  expect rate(fleet_file, air_file, options).stderr
+    == "6 trajectories simulated, 10 reused, 14336 of 67108864 bytes used\n"
 }
 
 test "a bad option is refused" with scenarios {
-  with_tool(() => {
-    for windows in ["1", "25", "2,,4", "2.5"] {
-      expect run_command("fleet air --windows {windows}")
-        == refusal("--windows must be whole hours from 2 to 24, such as 2,4,8 (see --help)")
-    }
+  for windows in ["1", "25", "2,,4", "2.5"] {
+    expect rate(fleet_file, air_file, "--windows {windows}")
+      == refusal("--windows must be whole hours from 2 to 24, such as 2,4,8 (see --help)")
+  }
 
-    expect run_command("fleet air --memory lots")
-      == refusal("--memory must be a size in bytes, such as 0, 512K or 64M (see --help)")
-    expect run_command("fleet air --allowance 0")
-      == refusal("--allowance: must be a number above 0 (see --help)")
-    expect run_command("fleet air --min-load 3001")
-      == refusal("--min-load is above --max-load (see --help)")
-  })
+  expect rate(fleet_file, air_file, "--memory lots")
+    == refusal("--memory must be a size in bytes, such as 0, 512K or 64M (see --help)")
+  expect rate(fleet_file, air_file, "--allowance 0")
+    == refusal("--allowance: must be a number above 0 (see --help)")
+  expect rate(fleet_file, air_file, "--min-load 3001")
+    == refusal("--min-load is above --max-load (see --help)")
 }
 
 test "a bad file is named, and no table is printed" with scenarios {
-  with_tool(() => {
+  with_files(fleet_file, air_file, () => {
     expect run_command("fleet nowhere") == refusal("nowhere: no such file or folder")
     expect run_command("fleet air")
       == refusal("air: the profiles last 4 h, which is less than the 24 h window")
@@ -221,22 +199,9 @@ test "a bad file is named, and no table is printed" with scenarios {
   })
 }
 
-const heat_wave = "hour,heat wave\n1,41\n2,41\n3,41\n4,40\n"
-
-fn rate_in_heat_wave(fleet: Str, options: Str) -> CommandResult {
-  var result = CommandResult {}
-  with_tool(() => {
-    scenarios.write_file("fleet", fleet)
-    scenarios.write_file("air", heat_wave)
-    result = run_command("fleet air {options}")
-  })
-
-  result
-}
-
 test "a file with no prior_load column is refused" with scenarios {
   header = fleet_header.trim_suffix(",prior_load")
-  expect rate_in_heat_wave(fleet_of([t101.trim_suffix(",700")], header), "--windows 2")
+  expect rate(fleet_of([t101.trim_suffix(",700")], header), short_heat_wave, "--windows 2")
     == refusal("fleet: prior_load: there's no column with this name, on line 2")
 }
 
@@ -251,7 +216,7 @@ test "a prior load under any other heading is refused" with scenarios {
     "preload",
   )
   header = fleet_header.replace("prior_load", heading)
-  expect rate_in_heat_wave(fleet_of([pole_row("A", prior_load: "1300")], header), "--windows 2")
+  expect rate(fleet_of([pole_row("A", prior_load: "1300")], header), short_heat_wave, "--windows 2")
     == refusal(
       "fleet: prior_load: there's no column with this name "
         + "(no field matches '{heading.lower_ascii()}'), on line 2"
@@ -261,7 +226,7 @@ test "a prior load under any other heading is refused" with scenarios {
 test "prior_load is read in any case, whatever the other headings are" with scenarios {
   header = fleet_header.replace("prior_load", " Prior_Load ")
   fleet = "{header},priority,peak_load_kva\n{pole_row("A", prior_load: "1300")},1,40\n"
-  expect rate_in_heat_wave(fleet, "--windows 2,4") == CommandResult {
+  expect rate(fleet, short_heat_wave, "--windows 2,4") == CommandResult {
     stdout: """
       {title}
 
@@ -275,7 +240,7 @@ test "prior_load is read in any case, whatever the other headings are" with scen
 
 test "a prior load in percent or per unit is read as per mille, with a warning" with scenarios {
   (cell, per_mille, rating) = each(("130", 130, 1726), ("1.0", 1, 1731))
-  expect rate_in_heat_wave(fleet_of([pole_row("A", prior_load: cell)]), "--windows 2")
+  expect rate(fleet_of([pole_row("A", prior_load: cell)]), short_heat_wave, "--windows 2")
     == CommandResult {
       stdout: """
         {title}
@@ -297,7 +262,7 @@ test "the warning counts the prior loads from 1 to 199, and names the first" wit
     {pole_row("C", prior_load: "200")}
     {pole_row("D", prior_load: "1")}
     """
-  expect rate_in_heat_wave(fleet, "--windows 2,4") == CommandResult {
+  expect rate(fleet, short_heat_wave, "--windows 2,4") == CommandResult {
     stdout: """
       {title}
 
@@ -322,10 +287,9 @@ test "the warning counts the prior loads from 1 to 199, and names the first" wit
   }
 }
 
-const light_fleet = fleet_of([pole_row("A", prior_load: "130")])
-
 test "the warning comes before the report for --stats" with scenarios {
-  expect rate_in_heat_wave(light_fleet, "--windows 2 --min-load 900 --max-load 900 --stats").stderr
+  options = "--windows 2 --min-load 900 --max-load 900 --stats"
+  expect rate(light_fleet, short_heat_wave, options).stderr
     == warning(1, 1, "A") + "1 trajectories simulated, 0 reused, 9216 of 67108864 bytes used\n"
 }
 
@@ -334,11 +298,11 @@ test "the warning is one line, with the whole id" with scenarios {
   (id, shown) =
     each(("Elm St, é", "Elm St, é"), ("A\n\u{1b}[2J", `A\x0a\x1b[2J`), (long[..], long[..]))
   fleet = fleet_of([pole_row("\"{id}\"", prior_load: "130")])
-  expect rate_in_heat_wave(fleet, "--windows 2").stderr == warning(1, 1, shown)
+  expect rate(fleet, short_heat_wave, "--windows 2").stderr == warning(1, 1, shown)
 }
 
 test "a run that's refused gives no warning" with scenarios {
-  expect rate_in_heat_wave(light_fleet, "--windows 8")
+  expect rate(light_fleet, short_heat_wave, "--windows 8")
     == refusal("air: the profiles last 4 h, which is less than the 8 h window")
 }
 
@@ -347,17 +311,17 @@ test "a damaged file is rated or refused" (in_fleet: Bool, position: u16, byte: 
   var damaged = copy (if in_fleet { fleet_file } else { air_file }).bytes
   index = Int(position) % damaged.size
   if byte is some(new) { damaged[index] = new } else { damaged.truncate(index) }
-  with_tool(() => {
-    scenarios.write_file(if in_fleet { "fleet" } else { "air" }, damaged)
-    result = run_command("fleet air --windows 2,4")
-    expect result.exit_code == if result.stdout.is_empty() { 2 } else { 0 }
-  })
+  result = if in_fleet {
+    rate(damaged, air_file, "--windows 2,4")
+  } else {
+    rate(fleet_file, damaged, "--windows 2,4")
+  }
+
+  expect result.exit_code == if result.stdout.is_empty() { 2 } else { 0 }
 }
 
 test "a reader that goes away ends the tool with 141, and no warning" with scenarios {
-  fleet = each(fleet_file, light_fleet)
-  with_tool(() => {
-    scenarios.write_file("fleet", fleet)
+  with_files(each(fleet_file, light_fleet), air_file, () => {
     process = start_command("fleet air --windows 2")
     process.close_output()
     expect process.wait_for_exit(1m) == 141
@@ -365,42 +329,12 @@ test "a reader that goes away ends the tool with 141, and no warning" with scena
   })
 }
 
-// A day's air, from midnight.
-const hot_day: List<Int> = [
-  29, 28, 27, 27, 27, 28, 29, 30, 32, 34, 36, 38, 39, 40, 41, 41, 41, 40, 39, 38, 36, 34, 32, 30,
-]
-
-const icy_day: List<Int> = [
-  -8, -9, -9, -9, -9, -9, -8, -8, -7, -6, -5, -4, -4, -3, -3, -3, -3, -3, -4, -4, -5, -6, -7, -7,
-]
-
 const two_days: List<Int> = hot_day.map(celsius => celsius - 8) + hot_day
 const forecast: List<Int> = copy two_days[..30]
 
-// `names` is the header after `hour`, and has a name for each of `profiles`.
-fn rate_in(
-  rows: Str,
-  names: Str,
-  profiles: [List<Int>],
-  options: Str,
-  header: Str = fleet_header,
-) -> CommandResult {
-  var air = "hour,{names}\n", result = CommandResult {}
-  for hour in 0..profiles[0].size {
-    air.add("{hour + 1},{profiles.map(profile => "{profile[hour]}").join(",")}\n")
-  }
-
-  with_tool(() => {
-    scenarios.write_file("fleet", "{header}\n{rows}\n")
-    scenarios.write_file("air", air)
-    result = run_command("fleet air {options}")
-  })
-
-  result
-}
-
 test "an outage begins at the chosen hour, and a day repeats" with scenarios {
-  expect rate_in(t101, "heat wave", [hot_day], "--start {each("23", "23-23")} --windows 2,4,24")
+  air = air_of("heat wave", [hot_day])
+  expect rate(fleet_of([t101]), air, "--start {each("23", "23-23")} --windows 2,4,24")
     == CommandResult {
       stdout: """
         {title}, starting at hour 23
@@ -415,7 +349,8 @@ test "an outage begins at the chosen hour, and a day repeats" with scenarios {
 
 test "a cell is the highest load that passes from every start, over the start that sets it"
     with scenarios {
-  expect rate_in(t101, "heat wave,ice storm", [hot_day, icy_day], "--start any") == CommandResult {
+  air = air_of("heat wave,ice storm", [hot_day, icy_day])
+  expect rate(fleet_of([t101]), air, "--start any") == CommandResult {
     stdout: """
       {title}, starting at any hour from 1 to 24
 
@@ -432,26 +367,28 @@ test "a cell is the highest load that passes from every start, over the start th
 
 test "a span goes round the end, and a tie names the first start in its order" with scenarios {
   vault = List.filled(24, 30)
-  expect rate_in(t101, "heat wave,vault", [hot_day, vault], "--start 22-3 --windows 2,8")
-    == CommandResult {
-      stdout: """
-        {title}, starting at any hour from 22 to 3
+  air = air_of("heat wave,vault", [hot_day, vault])
+  expect rate(fleet_of([t101]), air, "--start 22-3 --windows 2,8") == CommandResult {
+    stdout: """
+      {title}, starting at any hour from 22 to 3
 
-        {t101_heading}
-        profile         2 h   8 h
-        heat wave      1700  1349
-          worst start    22     3
-        vault          1725  1356
-          worst start    22    22
+      {t101_heading}
+      profile         2 h   8 h
+      heat wave      1700  1349
+        worst start    22     3
+      vault          1725  1356
+        worst start    22    22
 
-        """,
-    }
+      """,
+  }
 }
 
 test "a start is named under none, and not under the top of the range" with scenarios {
-  rows = "{pole_row("A", prior_load: "100")}\n{pole_row("B", limit: "140", prior_load: "1250")}"
+  fleet =
+    fleet_of([pole_row("A", prior_load: "100"), pole_row("B", limit: "140", prior_load: "1250")])
   options = "--start any --windows 2,12 --min-load 1000 --max-load 1650"
-  expect rate_in(rows, "heat wave,ice storm", [hot_day, icy_day], options) == CommandResult {
+  air = air_of("heat wave,ice storm", [hot_day, icy_day])
+  expect rate(fleet, air, options) == CommandResult {
     stdout: """
       {title.replace("0 to 3000", "1000 to 1650")}, starting at any hour from 1 to 24
 
@@ -475,9 +412,10 @@ test "a start is named under none, and not under the top of the range" with scen
 }
 
 test "two days repeat, and no budget changes a load or a named start" with scenarios {
-  rows = "{t101}\n{pole_row("T-102", limit: "160")}"
+  fleet = fleet_of([t101, pole_row("T-102", limit: "160")])
   options = "--start any --windows 2,24 --memory {each("0", "9K", "12K", "64M")}"
-  expect rate_in(rows, "two days", [two_days], options) == CommandResult {
+  air = air_of("two days", [two_days])
+  expect rate(fleet, air, options) == CommandResult {
     stdout: """
       {title}, starting at any hour from 1 to 48
 
@@ -496,7 +434,8 @@ test "two days repeat, and no budget changes a load or a named start" with scena
 }
 
 test "the last start's longest window may end with profiles that don't repeat" with scenarios {
-  expect rate_in(t101, "forecast", [forecast], "--start 5-7 --windows 2,24") == CommandResult {
+  air = air_of("forecast", [forecast])
+  expect rate(fleet_of([t101]), air, "--start 5-7 --windows 2,24") == CommandResult {
     stdout: """
       {title}, starting at any hour from 5 to 7
 
@@ -510,64 +449,52 @@ test "the last start's longest window may end with profiles that don't repeat" w
 }
 
 test "several starts take no more of the budget than one" with scenarios {
-  with_tool(() => {
-    command = "fleet air --windows 2,3 --min-load 900 --max-load 900 --stats --start"
-    expect run_command("{command} {each("2", "1-2")}").stderr
-      == "6 trajectories simulated, 10 reused, 14336 of 67108864 bytes used\n"
-  })
+  options = "--windows 2,3 --min-load 900 --max-load 900 --stats --start"
+  expect rate(fleet_file, air_file, "{options} {each("2", "1-2")}").stderr
+    == "6 trajectories simulated, 10 reused, 14336 of 67108864 bytes used\n"
 }
 
 test "--start 1 changes only the title" with scenarios {
-  with_tool(() => {
-    expect run_command("fleet air --windows 2,4 --start 1 --stats") == CommandResult {
-      stdout: expected.replace(title, "{title}, starting at hour 1"),
-      stderr: run_command("fleet air --windows 2,4 --stats").stderr,
-    }
-  })
+  expect rate(fleet_file, air_file, "--windows 2,4 --start 1 --stats") == CommandResult {
+    stdout: expected.replace(title, "{title}, starting at hour 1"),
+    stderr: rate(fleet_file, air_file, "--windows 2,4 --stats").stderr,
+  }
 }
 
 test "a start that isn't in the file is refused" with scenarios {
-  expect rate_in(t101, "heat wave", [hot_day], "--start 25 --windows 2")
+  air = air_of("heat wave", [hot_day])
+  expect rate(fleet_of([t101]), air, "--start 25 --windows 2")
     == refusal("--start: hour 25 isn't in the profiles, which last 24 h")
 }
 
 test "the longest window has to fit in profiles that aren't whole days" with scenarios {
-  expect rate_in(t101, "forecast", [forecast], "--start 7 --windows 2,24").exit_code == 0
-  expect rate_in(t101, "forecast", [forecast], "--start {each("8", "5-8")} --windows 2,24")
-    == refusal(
-      "--start: the 24 h window doesn't fit from hour 8, since the profiles last 30 h, "
-        + "and only whole days repeat"
-    )
+  air = air_of("forecast", [forecast])
+  expect rate(fleet_of([t101]), air, "--start 7 --windows 2,24").exit_code == 0
+  expect rate(fleet_of([t101]), air, "--start {each("8", "5-8")} --windows 2,24") == refusal(
+    "--start: the 24 h window doesn't fit from hour 8, since the profiles last 30 h, "
+      + "and only whole days repeat"
+  )
 }
 
 test "profiles shorter than the longest window are refused as such, with any start" with scenarios {
-  expect rate_in_heat_wave(light_fleet, "--windows 8 --start {each(1, 2, 9)}")
+  expect rate(light_fleet, short_heat_wave, "--windows 8 --start {each(1, 2, 9)}")
     == refusal("air: the profiles last 4 h, which is less than the 8 h window")
 }
 
 const bad_spans: List<Str> = ["-", "3-", "0-3", "3-0", "1--2", "1-2-3", "1..3", "1-any", "Any"]
 
 test "a start in any other form is refused" with scenarios {
-  with_tool(() => {
-    for start in ["", "0", "-3", "+3", "1.0", "1,2", "3pm", "99999999999999999999"] + bad_spans {
-      expect run_command("fleet air --windows 2 --start={start}") == refusal(
-        "--start must be an hour from 1, a span of hours or any, such as 15 or 22-3 (see --help)"
-      )
-    }
-  })
+  for start in ["", "0", "-3", "+3", "1.0", "1,2", "3pm", "99999999999999999999"] + bad_spans {
+    expect rate(fleet_file, air_file, "--windows 2 --start={start}") == refusal(
+      "--start must be an hour from 1, a span of hours or any, such as 15 or 22-3 (see --help)"
+    )
+  }
 }
 
-const kva_header = "{fleet_header},nameplate_kva"
-
-// The hot day, from its afternoon peak.
-const from_peak: List<Int> = hot_day[14..] + hot_day[..14]
-
-fn rate_with_nameplates(rows: Str, options: Str) -> CommandResult {
-  rate_in(rows, "heat wave", [from_peak], options, kva_header)
-}
+fn with_nameplates(rows: [Text]) -> Text { fleet_of(rows, "{fleet_header},nameplate_kva") }
 
 test "--kva ends the heading in the nameplate, and puts the kVA under each load" with scenarios {
-  expect rate_with_nameplates("{t101},25", "--kva") == CommandResult {
+  expect rate(with_nameplates(["{t101},25"]), heat_wave, "--kva") == CommandResult {
     stdout: """
       {title}
 
@@ -581,8 +508,9 @@ test "--kva ends the heading in the nameplate, and puts the kVA under each load"
 }
 
 test "the worst start comes after the kVA" with scenarios {
-  (air, options) = ([from_peak, List.filled(24, -1)], "--kva --start any --windows 2,4,12")
-  expect rate_in("{t101},25", "heat wave,ice", air, options, kva_header) == CommandResult {
+  air = air_of("heat wave,ice", [from_peak, List.filled(24, -1)])
+  options = "--kva --start any --windows 2,4,12"
+  expect rate(with_nameplates(["{t101},25"]), air, options) == CommandResult {
     stdout: """
       {title}, starting at any hour from 1 to 24
 
@@ -601,66 +529,66 @@ test "the worst start comes after the kVA" with scenarios {
 
 test "transformers of one class have their own kVA, which can widen a column" with scenarios {
   cells = "std,50,28,6.5,0.8,0.8,4.5,8,180,900"
-  rows = "A,{cells},37.5\nB,{cells},500\nC,{cells},10000"
   header = "{fleet_header},Nameplate_kVA"
-  expect rate_in(rows, "still", [List.filled(8, 25)], "--kva --windows 2,8", header)
-    == CommandResult {
-      stdout: """
-        {title}
+  fleet = fleet_of(["A,{cells},37.5", "B,{cells},500", "C,{cells},10000"], header)
+  air = air_of("still", [List.filled(8, 25)])
+  expect rate(fleet, air, "--kva --windows 2,8") == CommandResult {
+    stdout: """
+      {title}
 
-        A: class std, hot-spot limit 180 °C, prior load 900, nameplate 37.5 kVA
-        profile   2 h   8 h
-        still    1772  1422
-          kVA      66    53
+      A: class std, hot-spot limit 180 °C, prior load 900, nameplate 37.5 kVA
+      profile   2 h   8 h
+      still    1772  1422
+        kVA      66    53
 
-        B: class std, hot-spot limit 180 °C, prior load 900, nameplate 500 kVA
-        profile   2 h   8 h
-        still    1772  1422
-          kVA     886   711
+      B: class std, hot-spot limit 180 °C, prior load 900, nameplate 500 kVA
+      profile   2 h   8 h
+      still    1772  1422
+        kVA     886   711
 
-        C: class std, hot-spot limit 180 °C, prior load 900, nameplate 10000 kVA
-        profile    2 h    8 h
-        still     1772   1422
-          kVA    17720  14220
+      C: class std, hot-spot limit 180 °C, prior load 900, nameplate 10000 kVA
+      profile    2 h    8 h
+      still     1772   1422
+        kVA    17720  14220
 
-        """,
-    }
+      """,
+  }
 }
 
 test "none has no kVA, and the range and the prior load stay in per mille" with scenarios {
   options = "--kva --windows 2,8,24 --min-load 1200 --max-load 1500"
-  expect rate_with_nameplates("{pole_row("T-7", class: "pole-50", prior_load: "150")},50", options)
-    == CommandResult {
-      stdout: """
-        {title.replace("0 to 3000", "1200 to 1500")}
+  fleet = with_nameplates(["{pole_row("T-7", class: "pole-50", prior_load: "150")},50"])
+  expect rate(fleet, heat_wave, options) == CommandResult {
+    stdout: """
+      {title.replace("0 to 3000", "1200 to 1500")}
 
-        T-7: class pole-50, hot-spot limit 180 °C, prior load 150, nameplate 50 kVA
-        profile     2 h   8 h  24 h
-        heat wave  1500  1322  none
-          kVA        75    66  none
+      T-7: class pole-50, hot-spot limit 180 °C, prior load 150, nameplate 50 kVA
+      profile     2 h   8 h  24 h
+      heat wave  1500  1322  none
+        kVA        75    66  none
 
-        """,
-      stderr: warning(1, 1, "T-7"),
-    }
+      """,
+    stderr: warning(1, 1, "T-7"),
+  }
 }
 
 // 1561 per mille of 500 kVA is 780.5, and 781 kVA would be 1562.
 test "the kVA aren't rounded up to a load that fails" with scenarios {
-  row = "{pole_row("T-102", limit: "160")},500"
-  expect rate_with_nameplates(row, "--kva --windows 2").stdout
+  fleet = with_nameplates(["{pole_row("T-102", limit: "160")},500"])
+  expect rate(fleet, heat_wave, "--kva --windows 2").stdout
     .ends_with("heat wave  1561\n  kVA       780\n")
-  expect rate_with_nameplates(row, "--kva --windows 2 --min-load 1562").stdout
+  expect rate(fleet, heat_wave, "--kva --windows 2 --min-load 1562").stdout
     .ends_with("heat wave  none\n  kVA      none\n")
 }
 
 test "the kVA aren't rounded up past --max-load" with scenarios {
-  expect rate_with_nameplates("{t101},25", "--kva --windows 2 --max-load 1500").stdout
+  expect rate(with_nameplates(["{t101},25"]), heat_wave, "--kva --windows 2 --max-load 1500").stdout
     .ends_with("heat wave  1500\n  kVA        37\n")
 }
 
 test "without --kva, the nameplates are ignored" with scenarios {
-  rows = "{t101},{each("unknown", "25")}\n{pole_row("T-102", limit: "160")},"
-  expect rate_with_nameplates(rows, "--windows 2,24") == CommandResult {
+  fleet = with_nameplates(["{t101},{each("unknown", "25")}", "{pole_row("T-102", limit: "160")},"])
+  expect rate(fleet, heat_wave, "--windows 2,24") == CommandResult {
     stdout: """
       {title}
 
@@ -677,50 +605,41 @@ test "without --kva, the nameplates are ignored" with scenarios {
 }
 
 test "--kva refuses a missing, blank or bad nameplate" with scenarios {
-  expect rate_in(t101, "heat wave", [from_peak], "--kva")
+  expect rate(fleet_of([t101]), heat_wave, "--kva")
     == refusal("fleet: nameplate_kva: there's no column with this name, and --kva needs one")
-  expect rate_with_nameplates("{t101},25\n{pole_row("T-102", limit: "160")},", "--kva")
+  one_blank = with_nameplates(["{t101},25", "{pole_row("T-102", limit: "160")},"])
+  expect rate(one_blank, heat_wave, "--kva")
     == refusal("fleet: nameplate_kva: is empty, but must be a number, on line 3")
-  expect rate_with_nameplates("{t101},0", "--kva")
+  expect rate(with_nameplates(["{t101},0"]), heat_wave, "--kva")
     == refusal("fleet: nameplate_kva: must be a number above 0 and at most 1000000, on line 2")
 }
 
 test "an oil time constant above 24 h is refused" with scenarios {
-  row = pole_row("T-101", oil_time_hours: each("180", "24.000001"))
-  expect rate_in(row, "heat wave", [from_peak], "--windows 2")
+  fleet = fleet_of([pole_row("T-101", oil_time_hours: each("180", "24.000001"))])
+  expect rate(fleet, heat_wave, "--windows 2")
     == refusal("fleet: oil_time_hours: must be at most 24 hours, on line 2")
 }
 
 test "an oil time constant of exactly 24 h is rated" with scenarios {
-  expect rate_in(pole_row("T-101", oil_time_hours: "24"), "heat wave", [from_peak], "--windows 2")
+  expect rate(fleet_of([pole_row("T-101", oil_time_hours: "24")]), heat_wave, "--windows 2")
     == CommandResult { stdout: "{title}\n\n{t101_heading}\nprofile     2 h\nheat wave  1999\n" }
 }
 
-fn rate_t101_in(air: Str) -> CommandResult {
-  var result = CommandResult {}
-  with_tool(() => {
-    scenarios.write_file("fleet", "{fleet_header}\n{t101}\n")
-    scenarios.write_file("air", air)
-    result = run_command("fleet air --windows 2")
-  })
-
-  result
-}
-
 test "air below -90 °C is refused, even in an hour that no outage reaches" with scenarios {
-  expect rate_t101_in("hour,heat wave\n1,41\n2,-99\n")
+  expect rate(fleet_of([t101]), "hour,heat wave\n1,41\n2,-99\n", "--windows 2")
     == refusal("air: heat wave: must be at least -90 °C, on line 3")
-  expect rate_t101_in("hour,heat wave,polar\n1,41,-60\n2,41,-60\n3,41,-90.1\n")
+  air = air_of("heat wave,polar", [[41, 41], [-60, -60]]) + "3,41,-90.1\n"
+  expect rate(fleet_of([t101]), air, "--windows 2")
     == refusal("air: polar: must be at least -90 °C, on line 4")
 }
 
 test "air at exactly -90 °C is rated" with scenarios {
-  expect rate_t101_in("hour,polar\n1,-90\n2,-90\n")
+  expect rate(fleet_of([t101]), "hour,polar\n1,-90\n2,-90\n", "--windows 2")
     == CommandResult { stdout: "{title}\n\n{t101_heading}\nprofile   2 h\npolar    2731\n" }
 }
 
 test "a hot-spot limit may be below -90 °C" with scenarios {
-  expect rate_in(pole_row("A", limit: "-272"), "heat wave", [from_peak], "--windows 2").stdout
+  expect rate(fleet_of([pole_row("A", limit: "-272")]), heat_wave, "--windows 2").stdout
     .ends_with("hot-spot limit -272 °C, prior load 700\nprofile     2 h\nheat wave  none\n")
 }
 
@@ -729,28 +648,35 @@ fn joined_rows(line: Int) -> CommandResult {
 }
 
 test "ditto marks for the class are refused" with scenarios {
-  rows = "{t101}\n{pole_row("B", class: "\"", limit: "160", prior_load: "1100")}\n{pole_row("C", class: "\"")}"
-  expect rate_in(rows, "heat wave", [from_peak], "--windows 2") == joined_rows(3)
+  fleet = fleet_of([
+    t101,
+    pole_row("B", class: `"`, limit: "160", prior_load: "1100"),
+    pole_row("C", class: `"`),
+  ])
+  expect rate(fleet, heat_wave, "--windows 2") == joined_rows(3)
 }
 
 test "ditto marks in unused columns are refused" with scenarios {
-  rows = """
+  fleet = """
+    {fleet_header},feeder,street,notes
     {t101},F7,Elm,rusty
     {pole_row("B")},",","
     {pole_row("C", limit: "160", prior_load: "1100")},",","
+
     """
-  header = "{fleet_header},feeder,street,notes"
-  expect rate_in(rows, "heat wave", [from_peak], "--windows 2", header) == joined_rows(3)
+  expect rate(fleet, heat_wave, "--windows 2") == joined_rows(3)
 }
 
 test "a note may have line breaks, commas and quotation marks" with scenarios {
-  rows = """
+  fleet = """
+    {fleet_header},notes
     {pole_row("A", oil_time_hours: "24")},"rusty\nsee 1,2,3,4,5,6,7,8,9,10,11"
     {pole_row("B", limit: "160", prior_load: "1100")},"1,2,3,4,5,6,7,8,9,10,11,12,13"
     {pole_row("C")},"\"\""
+
     """
-  (air, header) = ([List.filled(2, 41), List.filled(2, -90)], "{fleet_header},notes")
-  expect rate_in(rows, "heat\u{a0}wave,polar", air, "--windows 2", header) == CommandResult {
+  air = air_of("heat\u{a0}wave,polar", [List.filled(2, 41), List.filled(2, -90)])
+  expect rate(fleet, air, "--windows 2") == CommandResult {
     stdout: """
       {title}
 
@@ -774,7 +700,7 @@ test "a note may have line breaks, commas and quotation marks" with scenarios {
 }
 
 test "a second --start is refused" with scenarios {
-  expect rate_in(t101, "heat wave", [from_peak], "--windows 2 --start 1-2 --start 15")
+  expect rate(fleet_of([t101]), heat_wave, "--windows 2 --start 1-2 --start 15")
     == refusal("--start was given twice (see --help)")
 }
 
@@ -787,29 +713,22 @@ test "no option's value can be given twice, even if it's the same" with scenario
     ("--max-load", "3000"),
     ("--memory", "64M"),
   )
-  expect rate_in(
-    t101,
-    "heat wave",
-    [from_peak],
-    "{name} {value} --kva {name}{each(" ", "=")}{value}",
-  ) == refusal("{name} was given twice (see --help)")
+  options = "{name} {value} --kva {name}{each(" ", "=")}{value}"
+  expect rate(fleet_of([t101]), heat_wave, options)
+    == refusal("{name} was given twice (see --help)")
 }
 
 test "repeating --kva or --stats changes nothing" with scenarios {
-  var once = CommandResult {}, twice = CommandResult {}
-  with_tool(() => {
-    scenarios.write_file("fleet", "{kva_header}\n{t101},25\n")
-    once = run_command("fleet air --windows 2 --kva --stats")
-    twice = run_command("fleet air --windows 2 --kva --stats {each("--kva", "--stats")}")
-  })
-
+  (fleet, options) = (with_nameplates(["{t101},25"]), "--windows 2 --kva --stats")
+  once = rate(fleet, air_file, options)
+  twice = rate(fleet, air_file, "{options} {each("--kva", "--stats")}")
   expect once.exit_code == 0 and twice == once
 }
 
 test "a profile's name that would be blank as an id is refused" with scenarios {
   name = each("  ", "\u{a0}", " \u{a0}\t", "\u{2003}", "\u{3000}", "\u{200b}", "\u{feff}")
-  expect fleet.parse("{fleet_header}\n{pole_row(name)}") fails csv.RecordError { column: "id", .. }
+  expect fleet.parse(fleet_of([pole_row(name)])) fails csv.RecordError { column: "id", .. }
 
-  expect rate_t101_in("hour,{name}\n1,41\n2,41\n")
+  expect rate(fleet_of([t101]), "hour,{name}\n1,41\n2,41\n", "--windows 2")
     == refusal("air: the header must be `hour`, and then a name for each profile")
 }

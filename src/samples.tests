@@ -38,6 +38,34 @@ pub fn fleet_of(rows: [Text], header: Str = fleet_header) -> Text {
   "{header}\n{rows.join("\n")}\n"
 }
 
+// Its prior load is warned of.
+pub const light_fleet = fleet_of([pole_row("A", prior_load: "130")])
+
+// A day's air, from midnight.
+pub const hot_day: List<Int> = [
+  29, 28, 27, 27, 27, 28, 29, 30, 32, 34, 36, 38, 39, 40, 41, 41, 41, 40, 39, 38, 36, 34, 32, 30,
+]
+
+pub const icy_day: List<Int> = [
+  -8, -9, -9, -9, -9, -9, -8, -8, -7, -6, -5, -4, -4, -3, -3, -3, -3, -3, -4, -4, -5, -6, -7, -7,
+]
+
+// The hot day, from its afternoon peak.
+pub const from_peak: List<Int> = hot_day[14..] + hot_day[..14]
+
+// `names` is the header after `hour`, and has a name for each of `profiles`.
+pub fn air_of(names: Str, profiles: [List<Int>]) -> Text {
+  var text = "hour,{names}\n"
+  for hour in 0..profiles[0].size {
+    text.add("{hour + 1},{profiles.map(profile => "{profile[hour]}").join(",")}\n")
+  }
+
+  text
+}
+
+pub const heat_wave = air_of("heat wave", [from_peak])
+pub const short_heat_wave = air_of("heat wave", [[41, 41, 41, 40]])
+
 pub fn warning(count: Int, total: Int, first: Str) -> Text {
   "loadtables: warning: prior_load is in per mille, and is from 1 to 199 "
     + "for {count} of {total} transformers, first {first}\n"
