@@ -1,129 +1,34 @@
-// These tests run the real main on a simulated machine.
+// Runs the real main on a simulated machine. The tests that do so are in command/, by subject.
 import csv
 import random
 import server/scenarios { CommandResult, run_command, start_command }
-import ./drawn { Run, draw_run, draw_run_with_start }
 import ./samples {
-  air_of, fleet_header, fleet_of, from_peak, heat_wave, hot_day, icy_day, light_fleet, pole_row,
-  short_heat_wave, t101, t101_heading, warning,
+  air_of, fleet_header, fleet_of, from_peak, heat_wave, hot_and_cold, hot_day, icy_day, light_fleet,
+  mixed_fleet, mixed_tables, pole_row, short_heat_wave, t101, t101_heading, title, warning,
+  with_nameplates,
 }
 
-const fleet_file = """
-  {fleet_header}
-  {pole_row("A", class: "pole")}
-  B,pad,50,28,6.5,0.9,1,4.5,8,180,700
-  {pole_row("C", class: "pole", limit: "140")}
-  {pole_row("D", class: "pole", prior_load: "1000")}
-  """
-
-const air_file = "hour,hot,cold\n1,38,-5\n2,40,-8\n3,41,-9\n4,36,-9\n"
-
-const title =
-  "Highest load in per mille of nameplate, searched from 0 to 3000, losing at most 180 h of life"
-
-// The loads were worked out apart from this program.
-const expected = """
-  {title}
-
-  A: class pole, hot-spot limit 180 °C, prior load 700
-  profile   2 h   4 h
-  hot      1627  1438
-  cold     2076  1841
-
-  B: class pad, hot-spot limit 180 °C, prior load 700
-  profile   2 h   4 h
-  hot      1565  1420
-  cold     1908  1743
-
-  C: class pole, hot-spot limit 140 °C, prior load 700
-  profile   2 h   4 h
-  hot      1360  1282
-  cold     1842  1671
-
-  D: class pole, hot-spot limit 180 °C, prior load 1000
-  profile   2 h   4 h
-  hot      1513  1366
-  cold     1982  1789
-
-  """
-
 // Runs the scene on a machine where the two files are named `fleet` and `air`.
-fn with_files(fleet: [u8], air: [u8], scene: fn()) {
+pub fn with_files(fleet: [u8], air: [u8], scene: fn()) {
   scenarios.run(main, autostart: false, files: [("fleet", fleet), ("air", air)], scene)
 }
 
-fn rate(fleet: [u8], air: [u8], options: Str) -> CommandResult {
+pub fn rate(fleet: [u8], air: [u8], options: Str) -> CommandResult {
   var result = CommandResult {}
   with_files(fleet, air, () => { result = run_command("fleet air {options}") })
   result
 }
 
-fn refusal(message: Str) -> CommandResult {
+pub fn refusal(message: Str) -> CommandResult {
   CommandResult { exit_code: 2, stderr: "loadtables: {message}\n" }
-}
-
-test "the tables are the same under any budget" with scenarios {
-  memory = each("0", "1K", "5K", "9K", "13K", "64M")
-  expect rate(fleet_file, air_file, "--windows 2,4 --memory {memory}")
-    == CommandResult { stdout: expected }
-}
-
-fn rate_drawn(drawn: Run) -> CommandResult {
-  rate(drawn.fleet_file(), drawn.air_file(), drawn.options())
-}
-
-fn expect_the_models_tables(drawn: Run) {
-  result = rate_drawn(drawn)
-  expect result.exit_code == 0 and result.stderr == drawn.expected_warning()
-  expect result.stdout.lines().map(line => line.words().list().join(" ")) == drawn.expected_lines()
-}
-
-test "the whole output agrees with the model, on drawn files and options" (seed: u64)
-    with scenarios {
-  var rng = random.new(seed)
-  expect_the_models_tables(draw_run(edit rng))
-}
-
-test "the whole output agrees with the model, from drawn starts" (seed: u64) with scenarios {
-  set_time_limit(120s)
-  var rng = random.new(seed)
-  drawn = draw_run_with_start(edit rng)
-  if drawn.is_refused() {
-    result = rate_drawn(drawn)
-    expect result.exit_code == 2 and result.stdout.is_empty()
-    expect result.stderr.starts_with("loadtables: --start: ") and result.stderr.count("\n") == 1
-  } else {
-    expect_the_models_tables(drawn)
-  }
-}
-
-test "the whole output agrees with the model, with drawn nameplates" (seed: u64) with scenarios {
-  set_time_limit(120s)
-  var rng = random.new(seed)
-  var drawn = draw_run_with_start(edit rng)
-  if drawn.is_refused() { drawn = draw_run(edit rng) }
-  drawn.draw_nameplates(edit rng)
-  expect_the_models_tables(drawn)
-}
-
-test "the whole output agrees with the model, near the limits on oil and air" (seed: u64)
-    with scenarios {
-  var rng = random.new(seed)
-  var drawn = draw_run(edit rng)
-  drawn.draw_near_limits(edit rng)
-  if drawn.expected_refusal() is some(stderr) {
-    expect rate_drawn(drawn) == CommandResult { exit_code: 2, stderr }
-  } else {
-    expect_the_models_tables(drawn)
-  }
 }
 
 test "a line of spaces, or a blank row above the header, is skipped" with scenarios {
   (above, below) = each(("", "\n  \n"), (",,\n", ""))
-  expect rate("{above}{fleet_file}{below}", air_file, "--windows 2,4")
-    == CommandResult { stdout: expected }
-  expect rate(fleet_file, "{above}{air_file}{below}", "--windows 2,4")
-    == CommandResult { stdout: expected }
+  expect rate("{above}{mixed_fleet}{below}", hot_and_cold, "--windows 2,4")
+    == CommandResult { stdout: mixed_tables }
+  expect rate(mixed_fleet, "{above}{hot_and_cold}{below}", "--windows 2,4")
+    == CommandResult { stdout: mixed_tables }
 }
 
 fn with_blank_rows(text: Str, edit rng: random.Rng) -> Text {
@@ -139,17 +44,20 @@ fn with_blank_rows(text: Str, edit rng: random.Rng) -> Text {
 
 test "blank rows of any width, anywhere in either file, change nothing" (seed: u64) with scenarios {
   var rng = random.new(seed)
-  (units, air) = (with_blank_rows(fleet_file, edit rng), with_blank_rows(air_file, edit rng))
-  expect rate(units, air, "--windows 2,4") == CommandResult { stdout: expected }
+  (units, air) = (with_blank_rows(mixed_fleet, edit rng), with_blank_rows(hot_and_cold, edit rng))
+  expect rate(units, air, "--windows 2,4") == CommandResult { stdout: mixed_tables }
 }
 
 test "windows are sorted, and shown once" with scenarios {
-  expect rate(fleet_file, air_file, "--windows 4,2,4").stdout == expected
+  expect rate(mixed_fleet, hot_and_cold, "--windows 4,2,4").stdout == mixed_tables
 }
 
 test "the allowance and the range are the planner's" with scenarios {
-  result =
-    rate(fleet_file, air_file, "--windows 2,4 --allowance 12.5 --min-load 1200 --max-load 1700")
+  result = rate(
+    mixed_fleet,
+    hot_and_cold,
+    "--windows 2,4 --allowance 12.5 --min-load 1200 --max-load 1700",
+  )
   expect result.stdout.starts_with("""
     Highest load in per mille of nameplate, searched from 1200 to 1700, losing at most 12.5 h of life
 
@@ -160,40 +68,27 @@ test "the allowance and the range are the planner's" with scenarios {
     """)
 }
 
-// With one load to try, there are two profiles for each of three designs and starting states.
-test "--stats shows what the budget saved" with scenarios {
-  options = "--windows 2,4 --min-load 900 --max-load 900 --stats"
-  expect rate(fleet_file, air_file, "{options} --memory 1M").stderr
-    == "6 trajectories simulated, 10 reused, 14336 of 1048576 bytes used\n"
-  expect rate(fleet_file, air_file, "{options} --memory 10692").stderr
-    == "8 trajectories simulated, 8 reused, 10240 of 10692 bytes used\n"
-  expect rate(fleet_file, air_file, "{options} --memory 2500").stderr
-    == "16 trajectories simulated, 0 reused, 0 of 2500 bytes used\n"
-  expect rate(fleet_file, air_file, options).stderr
-    == "6 trajectories simulated, 10 reused, 14336 of 67108864 bytes used\n"
-}
-
 test "a bad option is refused" with scenarios {
   for windows in ["1", "25", "2,,4", "2.5"] {
-    expect rate(fleet_file, air_file, "--windows {windows}")
+    expect rate(mixed_fleet, hot_and_cold, "--windows {windows}")
       == refusal("--windows must be whole hours from 2 to 24, such as 2,4,8 (see --help)")
   }
 
-  expect rate(fleet_file, air_file, "--memory lots")
+  expect rate(mixed_fleet, hot_and_cold, "--memory lots")
     == refusal("--memory must be a size in bytes, such as 0, 512K or 64M (see --help)")
-  expect rate(fleet_file, air_file, "--allowance 0")
+  expect rate(mixed_fleet, hot_and_cold, "--allowance 0")
     == refusal("--allowance: must be a number above 0 (see --help)")
-  expect rate(fleet_file, air_file, "--min-load 3001")
+  expect rate(mixed_fleet, hot_and_cold, "--min-load 3001")
     == refusal("--min-load is above --max-load (see --help)")
 }
 
 test "a bad file is named, and no table is printed" with scenarios {
-  with_files(fleet_file, air_file, () => {
+  with_files(mixed_fleet, hot_and_cold, () => {
     expect run_command("fleet nowhere") == refusal("nowhere: no such file or folder")
     expect run_command("fleet air")
       == refusal("air: the profiles last 4 h, which is less than the 24 h window")
 
-    scenarios.write_file("late", fleet_file + "\n" + pole_row("E", oil_time_hours: "0"))
+    scenarios.write_file("late", mixed_fleet + "\n" + pole_row("E", oil_time_hours: "0"))
     expect run_command("late air --windows 2")
       == refusal("late: oil_time_hours: must be a number above 0, on line 6")
   })
@@ -308,20 +203,20 @@ test "a run that's refused gives no warning" with scenarios {
 
 test "a damaged file is rated or refused" (in_fleet: Bool, position: u16, byte: u8?)
     with scenarios {
-  var damaged = copy (if in_fleet { fleet_file } else { air_file }).bytes
+  var damaged = copy (if in_fleet { mixed_fleet } else { hot_and_cold }).bytes
   index = Int(position) % damaged.size
   if byte is some(new) { damaged[index] = new } else { damaged.truncate(index) }
   result = if in_fleet {
-    rate(damaged, air_file, "--windows 2,4")
+    rate(damaged, hot_and_cold, "--windows 2,4")
   } else {
-    rate(fleet_file, damaged, "--windows 2,4")
+    rate(mixed_fleet, damaged, "--windows 2,4")
   }
 
   expect result.exit_code == if result.stdout.is_empty() { 2 } else { 0 }
 }
 
 test "a reader that goes away ends the tool with 141, and no warning" with scenarios {
-  with_files(each(fleet_file, light_fleet), air_file, () => {
+  with_files(each(mixed_fleet, light_fleet), hot_and_cold, () => {
     process = start_command("fleet air --windows 2")
     process.close_output()
     expect process.wait_for_exit(1m) == 141
@@ -448,16 +343,10 @@ test "the last start's longest window may end with profiles that don't repeat" w
   }
 }
 
-test "several starts take no more of the budget than one" with scenarios {
-  options = "--windows 2,3 --min-load 900 --max-load 900 --stats --start"
-  expect rate(fleet_file, air_file, "{options} {each("2", "1-2")}").stderr
-    == "6 trajectories simulated, 10 reused, 14336 of 67108864 bytes used\n"
-}
-
 test "--start 1 changes only the title" with scenarios {
-  expect rate(fleet_file, air_file, "--windows 2,4 --start 1 --stats") == CommandResult {
-    stdout: expected.replace(title, "{title}, starting at hour 1"),
-    stderr: rate(fleet_file, air_file, "--windows 2,4 --stats").stderr,
+  expect rate(mixed_fleet, hot_and_cold, "--windows 2,4 --start 1 --stats") == CommandResult {
+    stdout: mixed_tables.replace(title, "{title}, starting at hour 1"),
+    stderr: rate(mixed_fleet, hot_and_cold, "--windows 2,4 --stats").stderr,
   }
 }
 
@@ -485,13 +374,11 @@ const bad_spans: List<Str> = ["-", "3-", "0-3", "3-0", "1--2", "1-2-3", "1..3", 
 
 test "a start in any other form is refused" with scenarios {
   for start in ["", "0", "-3", "+3", "1.0", "1,2", "3pm", "99999999999999999999"] + bad_spans {
-    expect rate(fleet_file, air_file, "--windows 2 --start={start}") == refusal(
+    expect rate(mixed_fleet, hot_and_cold, "--windows 2 --start={start}") == refusal(
       "--start must be an hour from 1, a span of hours or any, such as 15 or 22-3 (see --help)"
     )
   }
 }
-
-fn with_nameplates(rows: [Text]) -> Text { fleet_of(rows, "{fleet_header},nameplate_kva") }
 
 test "--kva ends the heading in the nameplate, and puts the kVA under each load" with scenarios {
   expect rate(with_nameplates(["{t101},25"]), heat_wave, "--kva") == CommandResult {
@@ -720,8 +607,8 @@ test "no option's value can be given twice, even if it's the same" with scenario
 
 test "repeating --kva or --stats changes nothing" with scenarios {
   (fleet, options) = (with_nameplates(["{t101},25"]), "--windows 2 --kva --stats")
-  once = rate(fleet, air_file, options)
-  twice = rate(fleet, air_file, "{options} {each("--kva", "--stats")}")
+  once = rate(fleet, hot_and_cold, options)
+  twice = rate(fleet, hot_and_cold, "{options} {each("--kva", "--stats")}")
   expect once.exit_code == 0 and twice == once
 }
 

@@ -1,4 +1,4 @@
-// Transformers and weather for the tests.
+// Transformers and weather for the tests, and what the program prints for them.
 import ./thermal { AirCelsius, Constants }
 
 // At nameplate in air at 30 °C, its hot-spot is at 110 °C.
@@ -38,6 +38,9 @@ pub fn fleet_of(rows: [Text], header: Str = fleet_header) -> Text {
   "{header}\n{rows.join("\n")}\n"
 }
 
+// Each row ends in its nameplate.
+pub fn with_nameplates(rows: [Text]) -> Text { fleet_of(rows, "{fleet_header},nameplate_kva") }
+
 // Its prior load is warned of.
 pub const light_fleet = fleet_of([pole_row("A", prior_load: "130")])
 
@@ -65,6 +68,46 @@ pub fn air_of(names: Str, profiles: [List<Int>]) -> Text {
 
 pub const heat_wave = air_of("heat wave", [from_peak])
 pub const short_heat_wave = air_of("heat wave", [[41, 41, 41, 40]])
+
+// B has a design of its own. C differs from A only in its limit, and D in its prior load.
+pub const mixed_fleet = """
+  {fleet_header}
+  {pole_row("A", class: "pole")}
+  B,pad,50,28,6.5,0.9,1,4.5,8,180,700
+  {pole_row("C", class: "pole", limit: "140")}
+  {pole_row("D", class: "pole", prior_load: "1000")}
+  """
+
+pub const hot_and_cold = "hour,hot,cold\n1,38,-5\n2,40,-8\n3,41,-9\n4,36,-9\n"
+
+pub const title =
+  "Highest load in per mille of nameplate, searched from 0 to 3000, losing at most 180 h of life"
+
+// What `mixed_fleet` gives in `hot_and_cold`. The loads were worked out apart from this program.
+pub const mixed_tables = """
+  {title}
+
+  A: class pole, hot-spot limit 180 °C, prior load 700
+  profile   2 h   4 h
+  hot      1627  1438
+  cold     2076  1841
+
+  B: class pad, hot-spot limit 180 °C, prior load 700
+  profile   2 h   4 h
+  hot      1565  1420
+  cold     1908  1743
+
+  C: class pole, hot-spot limit 140 °C, prior load 700
+  profile   2 h   4 h
+  hot      1360  1282
+  cold     1842  1671
+
+  D: class pole, hot-spot limit 180 °C, prior load 1000
+  profile   2 h   4 h
+  hot      1513  1366
+  cold     1982  1789
+
+  """
 
 pub fn warning(count: Int, total: Int, first: Str) -> Text {
   "loadtables: warning: prior_load is in per mille, and is from 1 to 199 "
