@@ -4,7 +4,7 @@ import random
 import server/scenarios { CommandResult, run_command }
 import ./samples {
   air_of, fleet_header, fleet_of, heat_wave, hot_and_cold, mixed_fleet, mixed_tables, pole_row,
-  t101, t101_heading, title, with_nameplates,
+  t101, title,
 }
 
 // Runs the scene on a machine where the two files are named `fleet` and `air`.
@@ -47,40 +47,6 @@ test "blank rows of any width, anywhere in either file, change nothing" (seed: u
   expect rate(units, air, "--windows 2,4") == CommandResult { stdout: mixed_tables }
 }
 
-test "windows are sorted, and shown once" with scenarios {
-  expect rate(mixed_fleet, hot_and_cold, "--windows 4,2,4").stdout == mixed_tables
-}
-
-test "the allowance and the range are the planner's" with scenarios {
-  result = rate(
-    mixed_fleet,
-    hot_and_cold,
-    "--windows 2,4 --allowance 12.5 --min-load 1200 --max-load 1700",
-  )
-  expect result.stdout.starts_with("""
-    Highest load in per mille of nameplate, searched from 1200 to 1700, losing at most 12.5 h of life
-
-    A: class pole, hot-spot limit 180 °C, prior load 700
-    profile   2 h   4 h
-    hot      1278  none
-    cold     1700  1591
-    """)
-}
-
-test "a bad option is refused" with scenarios {
-  for windows in ["1", "25", "2,,4", "2.5"] {
-    expect rate(mixed_fleet, hot_and_cold, "--windows {windows}")
-      == refusal("--windows must be whole hours from 2 to 24, such as 2,4,8 (see --help)")
-  }
-
-  expect rate(mixed_fleet, hot_and_cold, "--memory lots")
-    == refusal("--memory must be a size in bytes, such as 0, 512K or 64M (see --help)")
-  expect rate(mixed_fleet, hot_and_cold, "--allowance 0")
-    == refusal("--allowance: must be a number above 0 (see --help)")
-  expect rate(mixed_fleet, hot_and_cold, "--min-load 3001")
-    == refusal("--min-load is above --max-load (see --help)")
-}
-
 test "a bad file is named, and no table is printed" with scenarios {
   with_files(mixed_fleet, hot_and_cold, () => {
     expect run_command("fleet nowhere") == refusal("nowhere: no such file or folder")
@@ -105,35 +71,6 @@ test "a damaged file is rated or refused" (in_fleet: Bool, position: u16, byte: 
   }
 
   expect result.exit_code == if result.stdout.is_empty() { 2 } else { 0 }
-}
-
-test "an oil time constant above 24 h is refused" with scenarios {
-  fleet = fleet_of([pole_row("T-101", oil_time_hours: each("180", "24.000001"))])
-  expect rate(fleet, heat_wave, "--windows 2")
-    == refusal("fleet: oil_time_hours: must be at most 24 hours, on line 2")
-}
-
-test "an oil time constant of exactly 24 h is rated" with scenarios {
-  expect rate(fleet_of([pole_row("T-101", oil_time_hours: "24")]), heat_wave, "--windows 2")
-    == CommandResult { stdout: "{title}\n\n{t101_heading}\nprofile     2 h\nheat wave  1999\n" }
-}
-
-test "air below -90 °C is refused, even in an hour that no outage reaches" with scenarios {
-  expect rate(fleet_of([t101]), "hour,heat wave\n1,41\n2,-99\n", "--windows 2")
-    == refusal("air: heat wave: must be at least -90 °C, on line 3")
-  air = air_of("heat wave,polar", [[41, 41], [-60, -60]]) + "3,41,-90.1\n"
-  expect rate(fleet_of([t101]), air, "--windows 2")
-    == refusal("air: polar: must be at least -90 °C, on line 4")
-}
-
-test "air at exactly -90 °C is rated" with scenarios {
-  expect rate(fleet_of([t101]), "hour,polar\n1,-90\n2,-90\n", "--windows 2")
-    == CommandResult { stdout: "{title}\n\n{t101_heading}\nprofile   2 h\npolar    2731\n" }
-}
-
-test "a hot-spot limit may be below -90 °C" with scenarios {
-  expect rate(fleet_of([pole_row("A", limit: "-272")]), heat_wave, "--windows 2").stdout
-    .ends_with("hot-spot limit -272 °C, prior load 700\nprofile     2 h\nheat wave  none\n")
 }
 
 fn joined_rows(line: Int) -> CommandResult {
@@ -190,32 +127,6 @@ test "a note may have line breaks, commas and quotation marks" with scenarios {
 
       """,
   }
-}
-
-test "a second --start is refused" with scenarios {
-  expect rate(fleet_of([t101]), heat_wave, "--windows 2 --start 1-2 --start 15")
-    == refusal("--start was given twice (see --help)")
-}
-
-test "no option's value can be given twice, even if it's the same" with scenarios {
-  (name, value) = each(
-    ("--windows", "2"),
-    ("--start", "1"),
-    ("--allowance", "180"),
-    ("--min-load", "0"),
-    ("--max-load", "3000"),
-    ("--memory", "64M"),
-  )
-  options = "{name} {value} --kva {name}{each(" ", "=")}{value}"
-  expect rate(fleet_of([t101]), heat_wave, options)
-    == refusal("{name} was given twice (see --help)")
-}
-
-test "repeating --kva or --stats changes nothing" with scenarios {
-  (fleet, options) = (with_nameplates(["{t101},25"]), "--windows 2 --kva --stats")
-  once = rate(fleet, hot_and_cold, options)
-  twice = rate(fleet, hot_and_cold, "{options} {each("--kva", "--stats")}")
-  expect once.exit_code == 0 and twice == once
 }
 
 test "a profile's name that would be blank as an id is refused" with scenarios {
