@@ -4,7 +4,10 @@ import random
 import server/scenarios { CommandResult, run_command }
 import ../fleet
 import ../main { rate, refusal, with_files }
-import ../samples { fleet_of, hot_and_cold, mixed_fleet, mixed_tables, pole_row, t101 }
+import ../samples {
+  fleet_header, fleet_of, hot_and_cold, mixed_fleet, mixed_tables, pole_row, short_heat_wave, t101,
+  title,
+}
 
 fn with_blank_rows(text: Str, edit rng: random.Rng) -> Text {
   blanks = ["", " ", "\t", "\u{a0}", "\"\"", "\" \"", "\"\n\""]
@@ -31,6 +34,29 @@ test "blank rows of any width, anywhere in either file, change nothing" (seed: u
   expect rate(units, air, "--windows 2,4") == CommandResult { stdout: mixed_tables }
 }
 
+test "a spreadsheet's export is rated, even with a wrapped heading" with scenarios {
+  headings = fleet_header.upper_ascii().split(',').list().reversed().join(",")
+  fleet = "\u{feff},,\r\n\"Feeder\r\nname\",{headings}\r\n"
+    + "F7, 700 , 180 , 5 , 3 , 0.8 , 0.8 , 4 , 25 , 55 , pole-25 ,\"Elm St, north\"\r\n"
+    + ",,,,,,,,,,,\r\n"
+    + "F7, 1100 , 160 , 5 , 3 , 0.8 , 0.8 , 4 , 25 , 55 , pole-25 , B \r\n"
+  air = "Hour, heat wave \r\n1, 41\r\n,\r\n2,41\r\n"
+  expect rate(fleet, air, "--windows 2") == CommandResult {
+    stdout: """
+      {title}
+
+      Elm St, north: class pole-25, hot-spot limit 180 °C, prior load 700
+      profile     2 h
+      heat wave  1612
+
+      B: class pole-25, hot-spot limit 160 °C, prior load 1100
+      profile     2 h
+      heat wave  1421
+
+      """,
+  }
+}
+
 test "a profile's name that would be blank as an id is refused" with scenarios {
   name = each("  ", "\u{a0}", " \u{a0}\t", "\u{2003}", "\u{3000}", "\u{200b}", "\u{feff}")
   expect fleet.parse(fleet_of([pole_row(name)])) fails csv.RecordError { column: "id", .. }
@@ -49,6 +75,19 @@ test "a bad file is named, and no table is printed" with scenarios {
     expect run_command("late air --windows 2")
       == refusal("late: oil_time_hours: must be a number above 0, on line 6")
   })
+}
+
+test "a repeated id's line is counted with the blank rows above it" with scenarios {
+  fleet = fleet_of([pole_row("A"), pole_row("B"), ",,", pole_row("A", prior_load: "900")])
+  expect rate(fleet, short_heat_wave, "--windows 2")
+    == refusal("fleet: id: is the same as an earlier transformer's, on line 5")
+}
+
+test "profiles that skip an hour, or end before the longest window, are refused" with scenarios {
+  expect rate(fleet_of([t101]), "hour,heat wave\n1,41\n2,41\n4,40\n", "--windows 2")
+    == refusal("air: hour: must be 3, on line 4")
+  expect rate(fleet_of([t101]), short_heat_wave, "--windows 2,8")
+    == refusal("air: the profiles last 4 h, which is less than the 8 h window")
 }
 
 test "a damaged file is rated or refused" (in_fleet: Bool, position: u16, byte: u8?)

@@ -31,3 +31,24 @@ test "a hot-spot limit may be below -90 °C" with scenarios {
   expect rate(fleet_of([pole_row("A", limit: "-272")]), heat_wave, "--windows 2").stdout
     .ends_with("hot-spot limit -272 °C, prior load 700\nprofile     2 h\nheat wave  none\n")
 }
+
+test "a transformer that's at its hot-spot limit as the outage begins shows none" with scenarios {
+  fleet = fleet_of([
+    pole_row("A", limit: "110", prior_load: "1000"),
+    pole_row("B", limit: "110.5", prior_load: "1000"),
+  ])
+  expect rate(fleet, air_of("still", [List.filled(4, 30)]), "--windows 2,4") == CommandResult {
+    stdout: """
+      {title}
+
+      A: class pole-25, hot-spot limit 110 °C, prior load 1000
+      profile   2 h   4 h
+      still    none  none
+
+      B: class pole-25, hot-spot limit 110.5 °C, prior load 1000
+      profile   2 h   4 h
+      still    1006  1005
+
+      """,
+  }
+}

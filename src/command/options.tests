@@ -1,8 +1,9 @@
 // The windows, the allowance and the range, and options that are bad or repeated.
-import server/scenarios
+import server/scenarios { CommandResult }
 import ../main { rate, refusal }
 import ../samples {
-  fleet_of, heat_wave, hot_and_cold, mixed_fleet, mixed_tables, t101, with_nameplates,
+  air_of, fleet_of, heat_wave, hot_and_cold, mixed_fleet, mixed_tables, short_heat_wave, t101,
+  t101_heading, title, with_nameplates,
 }
 
 test "windows are sorted, and shown once" with scenarios {
@@ -23,6 +24,27 @@ test "the allowance and the range are the planner's" with scenarios {
     hot      1278  none
     cold     1700  1591
     """)
+}
+
+test "an allowance and unsorted windows apply to every profile" with scenarios {
+  air = air_of("heat wave,ice storm", [[41, 41, 41, 40], [-3, -3, -3, -4]])
+  options = "--windows 4,2,4,3 --allowance 12.5 --memory 0"
+  expect rate(fleet_of([t101]), air, options) == CommandResult {
+    stdout: """
+      {title.replace("180 h", "12.5 h")}
+
+      {t101_heading}
+      profile     2 h   3 h   4 h
+      heat wave  1258  1165  1108
+      ice storm  1742  1620  1546
+
+      """,
+  }
+}
+
+test "a range can't be upside down, even by one per mille" with scenarios {
+  expect rate(fleet_of([t101]), short_heat_wave, "--windows 2 --min-load 1500 --max-load 1499")
+    == refusal("--min-load is above --max-load (see --help)")
 }
 
 test "a bad option is refused" with scenarios {
