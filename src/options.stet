@@ -1,9 +1,9 @@
 // The command line.
 import cli
 import settings
-import ./rating { Window }
 import ./starts
 import ./thermal { Load, Positive }
+import ./window { Window }
 
 const mebibyte = 1 << 20
 pub const default_budget = 64 * mebibyte

@@ -1,8 +1,8 @@
 // Reads the file of ambient profiles, which has a row for each hour and a column for each profile.
 import csv
-import ./rating { Window }
 import ./sheet
 import ./thermal { AirCelsius }
+import ./window { Window }
 
 pub data Profile { name: Text, ambient: List<AirCelsius> }
 

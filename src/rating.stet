@@ -1,13 +1,11 @@
 // The two tests that a load has to pass, and the search for the highest load that passes them.
 part proofs/lowest
 
-import ./simulator { Ambient, Outage, Simulator, longest_outage_hours }
+import ./simulator { Ambient, Outage, Simulator }
 import ./thermal {
   Celsius, Constants, Hour, Load, Positive, StartCount, StartIndex, simulate_outage,
 }
-
-// The length of an outage, in hours.
-pub type Window = Int where 2 <= it <= longest_outage_hours
+import ./window { Window }
 
 pub data Limits {
   hot_spot: Celsius,

@@ -4,8 +4,7 @@ import ./thermal {
   AirCelsius, Constants, Load, StartCount, StartIndex, Trajectory, outage_hours, outage_length,
   simulate_outage, simulate_worst,
 }
-
-pub const longest_outage_hours = 24
+import ./window { longest_outage_hours }
 
 // The air's temperature in each hour, from the first start to the end of the last start's outage.
 pub type Ambient = List<AirCelsius>

@@ -1,7 +1,7 @@
 // The hours at which an outage may begin, and the air that it meets from there.
-import ./rating { Window }
 import ./simulator { Ambient }
 import ./thermal { AirCelsius }
+import ./window { Window }
 
 const hours_in_a_day = 24
 

@@ -3,10 +3,11 @@ import printf
 import unicode
 import ./fleet { Transformer }
 import ./kva { Nameplate }
-import ./rating { Limits, LoadRange, Question, Window, highest_loads, worst_start }
+import ./rating { Limits, LoadRange, Question, highest_loads, worst_start }
 import ./simulator { Ambient, Outage, Simulator }
 import ./starts { StartHours }
 import ./thermal { Constants, Load, Positive, StartIndex }
+import ./window { Window }
 
 // What all the tables of a run have in common.
 pub data Study {

@@ -3,8 +3,9 @@
 import runtime
 import tasks
 import /src/options { default_budget }
-import /src/simulator { Outage, Simulator, longest_outage_hours, reserved_bytes, trajectory_bytes }
+import /src/simulator { Outage, Simulator, reserved_bytes, trajectory_bytes }
 import /src/thermal { AirCelsius, Constants, StartCount }
+import /src/window { longest_outage_hours }
 
 const pole = Constants {
   top_oil_rise: 55.0,
