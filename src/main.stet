@@ -28,13 +28,14 @@ claim before print_tables(study, _, simulator) {
       and study.allowance == options.allowance
       and study.range.bottom == options.min_load
       and study.range.top == options.max_load
-      and simulator.budget == options.memory.bytes
+      and simulator.setup.budget == options.memory.bytes
   }
 }
 
 claim before print_tables(_, transformers, simulator) {
   any fleet.parse returned units {
-    identical(transformers, units.transformers) and identical(simulator.designs, units.designs)
+    identical(transformers, units.transformers)
+      and identical(simulator.setup.designs, units.designs)
   }
 }
 
@@ -50,14 +51,14 @@ claim before print_tables(study, _, simulator) {
     any profiles.parse returned weather {
       (choice, longest) = (options.start else Choice.span(1, 1), options.windows.longest())
       study.profile_names.size == weather.size
-        and simulator.profiles.size == weather.size
-        and simulator.start_count == study.start_hours.size
+        and simulator.setup.profiles.size == weather.size
+        and simulator.setup.start_count == study.start_hours.size
         and study.is_start_chosen == (options.start is not none)
         and every i, profile in weather {
           study.profile_names[i] == profile.name
             and choice.fits(profile.ambient.size, longest)
             and choice.has_start_hours(profile.ambient.size, study.start_hours)
-            and is_air_for(study.start_hours, profile.ambient, longest, simulator.profiles[i])
+            and is_air_for(study.start_hours, profile.ambient, longest, simulator.setup.profiles[i])
         }
     }
   }
@@ -80,10 +81,7 @@ fn print_tables(study: Study, transformers: [fleet.Transformer], edit simulator:
   claim before Study.table_for(asked, transformer, used) {
     identical(asked, study)
       and identical(transformers.get(Study.table_for.calls.size), some(transformer))
-      and identical(used.designs, old simulator.designs)
-      and identical(used.profiles, old simulator.profiles)
-      and used.start_count == old simulator.start_count
-      and used.budget == old simulator.budget
+      and identical(used.setup, old simulator.setup)
   }
 
   io.with_stdout(add => {

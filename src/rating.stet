@@ -1,7 +1,7 @@
 // The two tests that a load has to pass, and the search for the highest load that passes them.
 part proofs/lowest
 
-import ./simulator { Ambient, Outage, Simulator }
+import ./simulator { Ambient, Outage, Setup, Simulator }
 import ./thermal {
   Celsius, Constants, Hour, Load, Positive, StartCount, StartIndex, simulate_outage,
 }
@@ -24,11 +24,11 @@ pub spec data Question {
   limits: Limits,
 }
 
-pub spec fn question(simulator: Simulator, outage: Outage, limits: Limits) -> Question {
+pub spec fn question(setup: Setup, outage: Outage, limits: Limits) -> Question {
   Question {
-    designs: simulator.designs,
-    profiles: simulator.profiles,
-    start_count: simulator.start_count,
+    designs: setup.designs,
+    profiles: setup.profiles,
+    start_count: setup.start_count,
     outage,
     limits,
   }
@@ -236,12 +236,9 @@ fn passes_from_all(
 ) -> Bool {
   require simulator.covers(outage, window)
 
-  spec asked = question(old simulator, outage, limits)
+  spec asked = question(old simulator.setup, outage, limits)
   claim result == asked.passes(window, load)
-  claim identical(simulator.designs, old simulator.designs)
-  claim identical(simulator.profiles, old simulator.profiles)
-  claim simulator.start_count == old simulator.start_count
-    and simulator.budget == old simulator.budget
+  claim identical(simulator.setup, old simulator.setup)
 
   worst = simulator.trajectory(outage, load)
   prove every hour in 0..window {
@@ -275,9 +272,9 @@ fn passes_from_one(
   window: Window,
   load: Load,
 ) -> Bool {
-  require start_index < simulator.start_count, simulator.covers(outage, window)
+  require start_index < simulator.setup.start_count, simulator.covers(outage, window)
 
-  spec asked = question(simulator, outage, limits)
+  spec asked = question(simulator.setup, outage, limits)
   claim result == asked.passes_from(start_index, window, load)
 
   proof thermal.hours_ignore_later_air(
@@ -302,13 +299,10 @@ pub fn highest_load(
 ) -> Load? {
   require simulator.covers(outage, window)
 
-  spec asked = question(old simulator, outage, limits)
+  spec asked = question(old simulator.setup, outage, limits)
   claim asked.is_answer(window, range, result)
   claim (result else range.bottom - 1) == asked.bisect(window, range.bottom - 1, range.top)
-  claim identical(simulator.designs, old simulator.designs)
-  claim identical(simulator.profiles, old simulator.profiles)
-  claim simulator.start_count == old simulator.start_count
-    and simulator.budget == old simulator.budget
+  claim identical(simulator.setup, old simulator.setup)
 
   // The loads up to `passing` pass, and those above `ceiling` fail.
   var passing = range.bottom - 1, ceiling: Int = range.top
@@ -339,7 +333,7 @@ pub fn highest_loads(
 ) -> List<Load?> {
   require windows.all(window => simulator.covers(outage, window))
 
-  spec asked = question(old simulator, outage, limits)
+  spec asked = question(old simulator.setup, outage, limits)
   claim result.size == windows.size
   claim every i, load in result { asked.is_answer(windows[i], range, load) }
 
@@ -352,10 +346,7 @@ pub fn highest_loads(
     longer_ends_no_higher(asked, windows[i], windows[j], range.bottom - 1, range.top)
   }
 
-  claim identical(simulator.designs, old simulator.designs)
-  claim identical(simulator.profiles, old simulator.profiles)
-  claim simulator.start_count == old simulator.start_count
-    and simulator.budget == old simulator.budget
+  claim identical(simulator.setup, old simulator.setup)
 
   var loads = List<Load?>()
   for done, window in windows {
@@ -379,7 +370,7 @@ pub fn worst_start(
 ) -> StartIndex? {
   require simulator.covers(outage, window)
 
-  spec asked = question(simulator, outage, limits)
+  spec asked = question(simulator.setup, outage, limits)
   claim if asked.is_answer(window, range, answer) {
     asked.is_worst_start(window, range, answer, result)
   }
@@ -388,7 +379,7 @@ pub fn worst_start(
   too_much = if answer is some(load) { load + 1 } else { range.bottom }
 
   // The search found that some start fails, so the last needs no trying.
-  last_index = simulator.start_count - 1
+  last_index = simulator.setup.start_count - 1
   for start_index in 0..last_index {
     if not passes_from_one(simulator, start_index, outage, limits, window, too_much) {
       return start_index

@@ -4,9 +4,9 @@ import unicode
 import ./fleet { Transformer }
 import ./kva { Nameplate }
 import ./rating { Limits, LoadRange, Question, highest_loads, worst_start }
-import ./simulator { Ambient, Outage, Simulator }
+import ./simulator { Outage, Setup, Simulator }
 import ./starts { StartHours }
-import ./thermal { Constants, Load, Positive, StartIndex }
+import ./thermal { Load, Positive, StartIndex }
 import ./window { Window }
 
 // What all the tables of a run have in common.
@@ -44,16 +44,10 @@ fn heading(transformer: Transformer) -> Text {
 
 // What a cell has to answer: this transformer's design, limit and prior load, in this profile, with
 // the study's allowance.
-spec fn Study.question(
-  self,
-  designs: [Constants],
-  profiles: [Ambient],
-  transformer: Transformer,
-  profile: Size,
-) -> Question {
+spec fn Study.question(self, setup: Setup, transformer: Transformer, profile: Size) -> Question {
   Question {
-    designs,
-    profiles,
+    designs: setup.designs,
+    profiles: setup.profiles,
     start_count: @start_hours.size,
     outage: Outage { design: transformer.design, profile, prior_load: transformer.prior_load },
     limits: Limits { hot_spot: transformer.hot_spot_limit, allowance: @allowance },
@@ -64,13 +58,12 @@ spec fn Study.question(
 // never has a higher one.
 pub spec fn Study.is_rating(
   self,
-  designs: [Constants],
-  profiles: [Ambient],
+  setup: Setup,
   transformer: Transformer,
   loads: [List<Load?>],
 ) -> Bool {
   loads.size == @profile_names.size and every profile, row in loads {
-    @question(designs, profiles, transformer, profile).is_row(@windows, @range, row)
+    @question(setup, transformer, profile).is_row(@windows, @range, row)
   }
 }
 
@@ -83,13 +76,10 @@ fn outage_of(transformer: Transformer, profile: Size) -> Outage {
 }
 
 fn Study.rate(self, transformer: Transformer, edit simulator: Simulator) -> List<List<Load?>> {
-  require simulator.start_count == @start_hours.size
+  require simulator.setup.start_count == @start_hours.size
 
-  claim @is_rating(old simulator.designs, old simulator.profiles, transformer, result)
-  claim identical(simulator.designs, old simulator.designs)
-  claim identical(simulator.profiles, old simulator.profiles)
-  claim simulator.start_count == old simulator.start_count
-    and simulator.budget == old simulator.budget
+  claim @is_rating(old simulator.setup, transformer, result)
+  claim identical(simulator.setup, old simulator.setup)
 
   limits = @limits_for(transformer)
   var loads = List<List<Load?>>()
@@ -106,8 +96,7 @@ fn Study.rate(self, transformer: Transformer, edit simulator: Simulator) -> List
 // With several starts, each load has the start that sets it.
 pub spec fn Study.are_worst_starts(
   self,
-  designs: [Constants],
-  profiles: [Ambient],
+  setup: Setup,
   transformer: Transformer,
   loads: [List<Load?>],
   worst: [List<StartIndex?>],
@@ -115,7 +104,7 @@ pub spec fn Study.are_worst_starts(
   @start_hours.size == 1
     or worst.size == loads.size and every profile, row in worst {
       row.size == @windows.size and row.size == loads[profile].size and every column, named in row {
-        @question(designs, profiles, transformer, profile)
+        @question(setup, transformer, profile)
           .is_worst_start(@windows[column], @range, loads[profile][column], named)
       }
     }
@@ -128,9 +117,9 @@ fn Study.worst_starts(
   loads: [List<Load?>],
   simulator: Simulator,
 ) -> List<List<StartIndex?>> {
-  require simulator.start_count == @start_hours.size
-  claim if @is_rating(simulator.designs, simulator.profiles, transformer, loads) {
-    @are_worst_starts(simulator.designs, simulator.profiles, transformer, loads, result)
+  require simulator.setup.start_count == @start_hours.size
+  claim if @is_rating(simulator.setup, transformer, loads) {
+    @are_worst_starts(simulator.setup, transformer, loads, result)
   }
 
   if @start_hours.size == 1 { return [] }
@@ -255,12 +244,12 @@ fn Study.cells(
 // The table has a column for each window and a row for each profile. Under each of those is a row
 // of kVA if the transformer has a nameplate, and a row of worst starts if there are several starts.
 pub fn Study.table_for(self, transformer: Transformer, edit simulator: Simulator) -> Text {
-  require simulator.start_count == @start_hours.size
+  require simulator.setup.start_count == @start_hours.size
 
   claim any Study.rate returned loads {
-    @is_rating(old simulator.designs, old simulator.profiles, transformer, loads)
+    @is_rating(old simulator.setup, transformer, loads)
       and any Study.worst_starts returned worst {
-        @are_worst_starts(old simulator.designs, old simulator.profiles, transformer, loads, worst)
+        @are_worst_starts(old simulator.setup, transformer, loads, worst)
           and any unicode.format_table(rows, _) returned lines {
             @are_cells_of(transformer.nameplate, loads, worst, rows)
               and result == "{heading(transformer)}\n{lines}"
@@ -268,10 +257,7 @@ pub fn Study.table_for(self, transformer: Transformer, edit simulator: Simulator
       }
   }
 
-  claim identical(simulator.designs, old simulator.designs)
-  claim identical(simulator.profiles, old simulator.profiles)
-  claim simulator.start_count == old simulator.start_count
-    and simulator.budget == old simulator.budget
+  claim identical(simulator.setup, old simulator.setup)
 
   rated = @rate(transformer, edit simulator)
   rows = @cells(transformer.nameplate, rated, @worst_starts(transformer, rated, simulator))
