@@ -19,6 +19,12 @@ pub data Study {
   is_start_chosen: Bool = false,  // The title only names a start that the planner chose.
 }
 
+// What a study finds for one transformer, with a row for each profile and a column for each window.
+pub data Ratings {
+  loads: List<List<Load?>>,
+  worst_starts: List<List<StartIndex?>>?,  // With only one start, there's none to pick out.
+}
+
 fn Study.start_phrase(self) -> Text {
   if not @is_start_chosen { return "" }
   (first, last) = (@start_hours[0], @start_hours[@start_hours.size - 1])
@@ -56,7 +62,7 @@ spec fn Study.question(self, setup: Setup, transformer: Transformer, profile: Si
 
 // There's an answer for each profile and window, searched in the study's range. A longer window
 // never has a higher one.
-pub spec fn Study.is_rating(
+spec fn Study.are_loads(
   self,
   setup: Setup,
   transformer: Transformer,
@@ -67,6 +73,36 @@ pub spec fn Study.is_rating(
   }
 }
 
+// Each load has the start that sets it.
+spec fn Study.are_worst_starts(
+  self,
+  setup: Setup,
+  transformer: Transformer,
+  loads: [List<Load?>],
+  worst: [List<StartIndex?>],
+) -> Bool {
+  worst.size == loads.size and every profile, row in worst {
+    row.size == @windows.size and row.size == loads[profile].size and every column, named in row {
+      @question(setup, transformer, profile)
+        .is_worst_start(@windows[column], @range, loads[profile][column], named)
+    }
+  }
+}
+
+// The loads are right, and have their worst starts if, and only if, there are several starts.
+pub spec fn Study.are_ratings(
+  self,
+  setup: Setup,
+  transformer: Transformer,
+  ratings: Ratings,
+) -> Bool {
+  @are_loads(setup, transformer, ratings.loads)
+    and (ratings.worst_starts is not none) == (@start_hours.size > 1)
+    and if ratings.worst_starts is some(worst) {
+      @are_worst_starts(setup, transformer, ratings.loads, worst)
+    }
+}
+
 fn Study.limits_for(self, transformer: Transformer) -> Limits {
   Limits { hot_spot: transformer.hot_spot_limit, allowance: @allowance }
 }
@@ -75,10 +111,26 @@ fn outage_of(transformer: Transformer, profile: Size) -> Outage {
   Outage { design: transformer.design, profile, prior_load: transformer.prior_load }
 }
 
-fn Study.rate(self, transformer: Transformer, edit simulator: Simulator) -> List<List<Load?>> {
+pub fn Study.rate(self, transformer: Transformer, edit simulator: Simulator) -> Ratings {
   require simulator.setup.start_count == @start_hours.size
 
-  claim @is_rating(old simulator.setup, transformer, result)
+  claim @are_ratings(old simulator.setup, transformer, result)
+  claim identical(simulator.setup, old simulator.setup)
+
+  loads = @loads_for(transformer, edit simulator)
+  worst_starts = if @start_hours.size > 1 {
+    some(@worst_starts_for(transformer, loads, simulator))
+  } else {
+    none
+  }
+
+  Ratings { loads, worst_starts }
+}
+
+fn Study.loads_for(self, transformer: Transformer, edit simulator: Simulator) -> List<List<Load?>> {
+  require simulator.setup.start_count == @start_hours.size
+
+  claim @are_loads(old simulator.setup, transformer, result)
   claim identical(simulator.setup, old simulator.setup)
 
   limits = @limits_for(transformer)
@@ -93,36 +145,16 @@ fn Study.rate(self, transformer: Transformer, edit simulator: Simulator) -> List
   loads
 }
 
-// With several starts, each load has the start that sets it.
-pub spec fn Study.are_worst_starts(
-  self,
-  setup: Setup,
-  transformer: Transformer,
-  loads: [List<Load?>],
-  worst: [List<StartIndex?>],
-) -> Bool {
-  @start_hours.size == 1
-    or worst.size == loads.size and every profile, row in worst {
-      row.size == @windows.size and row.size == loads[profile].size and every column, named in row {
-        @question(setup, transformer, profile)
-          .is_worst_start(@windows[column], @range, loads[profile][column], named)
-      }
-    }
-}
-
-// The start that sets each load. With only one start, there are no rows.
-fn Study.worst_starts(
+fn Study.worst_starts_for(
   self,
   transformer: Transformer,
   loads: [List<Load?>],
   simulator: Simulator,
 ) -> List<List<StartIndex?>> {
   require simulator.setup.start_count == @start_hours.size
-  claim if @is_rating(simulator.setup, transformer, loads) {
+  claim if @are_loads(simulator.setup, transformer, loads) {
     @are_worst_starts(simulator.setup, transformer, loads, result)
   }
-
-  if @start_hours.size == 1 { return [] }
 
   limits = @limits_for(transformer)
   List.filled_by(loads.size, profile => List.filled_by(@windows.size, column => {
@@ -143,20 +175,19 @@ fn kva_cell(nameplate: Nameplate, load: Load?) -> Text {
   if load is some(per_mille) { "{kva.at_load(nameplate, per_mille)}" } else { "none" }
 }
 
-spec fn Study.rows_per_profile(self, nameplate: Nameplate?) -> Int {
-  1 + (if nameplate is none { 0 } else { 1 }) + (if @start_hours.size > 1 { 1 } else { 0 })
+spec fn rows_per_profile(nameplate: Nameplate?, ratings: Ratings) -> Int {
+  1 + (if nameplate is none { 0 } else { 1 }) + (if ratings.worst_starts is none { 0 } else { 1 })
 }
 
 // Each load is in the row that names its profile, and in the column that names its window. Under it
-// are its kVA if there's a nameplate, and then its worst start if there are several starts.
+// are its kVA if there's a nameplate, and then its worst start if it has one.
 spec fn Study.are_cells_of(
   self,
   nameplate: Nameplate?,
-  loads: [List<Load?>],
-  worst: [List<StartIndex?>],
+  ratings: Ratings,
   rows: [List<Text>],
 ) -> Bool {
-  step = @rows_per_profile(nameplate)
+  (loads, step) = (ratings.loads, rows_per_profile(nameplate, ratings))
   rows.size == step * loads.size + 1
     and loads.size == @profile_names.size
     and rows[0].size == @windows.size + 1
@@ -164,10 +195,10 @@ spec fn Study.are_cells_of(
     and (every profile, row in loads {
       shows_loads(rows[step * profile + 1], @profile_names[profile], row)
     })
-    and (if nameplate is some(rating) {
-      every profile, row in loads { shows_kva(rows[step * profile + 2], rating, row) }
+    and (if nameplate is some(nameplate_kva) {
+      every profile, row in loads { shows_kva(rows[step * profile + 2], nameplate_kva, row) }
     })
-    and if @start_hours.size > 1 {
+    and if ratings.worst_starts is some(worst) {
       worst.size == loads.size
         and every profile, row in worst { @shows_starts(rows[step * profile + step], row) }
     }
@@ -203,37 +234,34 @@ spec fn Study.shows_starts(self, cells: [Text], worst: [StartIndex?]) -> Bool {
   }
 }
 
-fn Study.cells(
-  self,
-  nameplate: Nameplate?,
-  loads: [List<Load?>],
-  worst: [List<StartIndex?>],
-) -> List<List<Text>> {
-  require loads.size == @profile_names.size, @start_hours.size == 1 or worst.size == loads.size
-  claim @are_cells_of(nameplate, loads, worst, result)
+fn Study.cells(self, nameplate: Nameplate?, ratings: Ratings) -> List<List<Text>> {
+  require ratings.loads.size == @profile_names.size
+  require if ratings.worst_starts is some(worst) { worst.size == ratings.loads.size }
+  claim @are_cells_of(nameplate, ratings, result)
 
+  loads = ratings.loads
   var rows: List<List<Text>> = [["profile"] + @windows.map(window => "{window} h")]
-  spec step = @rows_per_profile(nameplate)
+  spec step = rows_per_profile(nameplate, ratings)
   for profile, name in @profile_names {
     invariant rows.size == step * profile + 1
     invariant every done in 0..profile {
       shows_loads(rows[step * done + 1], @profile_names[done], loads[done])
     }
 
-    invariant if nameplate is some(rating) {
-      every done in 0..profile { shows_kva(rows[step * done + 2], rating, loads[done]) }
+    invariant if nameplate is some(nameplate_kva) {
+      every done in 0..profile { shows_kva(rows[step * done + 2], nameplate_kva, loads[done]) }
     }
 
-    invariant if @start_hours.size > 1 {
+    invariant if ratings.worst_starts is some(worst) {
       every done in 0..profile { @shows_starts(rows[step * done + step], worst[done]) }
     }
 
     rows.push([name] + loads[profile].map(load_cell))
-    if nameplate is some(rating) {
-      rows.push(["  kVA"] + loads[profile].map(load => kva_cell(rating, load)))
+    if nameplate is some(nameplate_kva) {
+      rows.push(["  kVA"] + loads[profile].map(load => kva_cell(nameplate_kva, load)))
     }
 
-    if @start_hours.size > 1 {
+    if ratings.worst_starts is some(worst) {
       rows.push(["  worst start"] + worst[profile].map(named => @start_cell(named)))
     }
   }
@@ -246,21 +274,17 @@ fn Study.cells(
 pub fn Study.table_for(self, transformer: Transformer, edit simulator: Simulator) -> Text {
   require simulator.setup.start_count == @start_hours.size
 
-  claim any Study.rate returned loads {
-    @is_rating(old simulator.setup, transformer, loads)
-      and any Study.worst_starts returned worst {
-        @are_worst_starts(old simulator.setup, transformer, loads, worst)
-          and any unicode.format_table(rows, _) returned lines {
-            @are_cells_of(transformer.nameplate, loads, worst, rows)
-              and result == "{heading(transformer)}\n{lines}"
-          }
+  claim any Study.rate returned ratings {
+    @are_ratings(old simulator.setup, transformer, ratings)
+      and any unicode.format_table(rows, _) returned lines {
+        @are_cells_of(transformer.nameplate, ratings, rows)
+          and result == "{heading(transformer)}\n{lines}"
       }
   }
 
   claim identical(simulator.setup, old simulator.setup)
 
-  rated = @rate(transformer, edit simulator)
-  rows = @cells(transformer.nameplate, rated, @worst_starts(transformer, rated, simulator))
+  rows = @cells(transformer.nameplate, @rate(transformer, edit simulator))
   alignments = [unicode.Align.left] + @windows.map(_ => unicode.Align.right)
   "{heading(transformer)}\n{unicode.format_table(rows, alignments)}"
 }
