@@ -10,7 +10,8 @@ import ./profiles
 import ./rating { LoadRange }
 import ./simulator { Simulator }
 import ./starts { Choice, air_for, is_air_for }
-import ./tables { Study }
+import ./study { Study }
+import ./tables
 
 // The ways that a run can fail. Each one holds the message for the user.
 type Failure = bad_input(Text) | write_failed(Text)
@@ -71,22 +72,28 @@ fn read_file(file: cli.File) -> Text {
 fn print_tables(study: Study, transformers: [fleet.Transformer], edit simulator: Simulator) {
   // The output is the title and then each table, and nothing else.
   claim if succeeds {
-    Study.table_for.calls.size == transformers.size
+    tables.lay_out.calls.size == transformers.size
       and io.printed()
-        == study.title().bytes
-          + Study.table_for.calls.flat_map(call => "\n{call.result else ""}".bytes)
+        == tables.title(study).bytes
+          + tables.lay_out.calls.flat_map(call => "\n{call.result else ""}".bytes)
   }
 
-  // Each transformer has its turn, in order, and all are rated on the same terms.
-  claim before Study.table_for(asked, transformer, used) {
+  // Each transformer has its turn, in order, and its table shows its own ratings.
+  claim before tables.lay_out(asked, transformer, ratings) {
     identical(asked, study)
-      and identical(transformers.get(Study.table_for.calls.size), some(transformer))
-      and identical(used.setup, old simulator.setup)
+      and identical(transformers.get(tables.lay_out.calls.size), some(transformer))
+      and study.are_ratings(old simulator.setup, transformer, ratings)
   }
+
+  // All are rated on the same terms, within the one budget.
+  claim before Study.rate(_, _, used) { identical(used.setup, old simulator.setup) }
 
   io.with_stdout(add => {
-    add(study.title())
-    for transformer in transformers { add("\n{study.table_for(transformer, edit simulator)}") }
+    add(tables.title(study))
+    for transformer in transformers {
+      ratings = study.rate(transformer, edit simulator)
+      add("\n{tables.lay_out(study, transformer, ratings)}")
+    }
   }) catch e {
     fail Failure.write_failed("the output is incomplete: {e.text()}")
   }
