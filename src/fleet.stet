@@ -183,7 +183,7 @@ pub fn parse(text: Str, with_nameplates: Bool = false) -> Fleet {
     last csv.Reader.decode<Row>(at) returned _
   }
 
-  cleared = sheet.clear_blank_rows(text, refuse_joined_rows: true)
+  cleared = sheet.refuse_joined_and_clear_blank_rows(text)
   var reader = csv.named_reader(cleared, ',')
   reader.rename_columns(name => name.trim().lower_ascii())
 

@@ -9,34 +9,56 @@ pub JoinedRows is Shown {
   }
 }
 
-fn last_line_of_row(reader: csv.Reader) -> Int {
-  reader.line + reader.row.sum(cell => cell.count("\n"))
-}
-
 // Empties each row that has only blank cells, such as `,,` or a line of spaces. A reader skips an
 // empty line, where it would take such a row for the header or refuse it for its width. The other
 // rows keep their line numbers.
-//
-// With `refuse_joined_rows`, it fails at any other row, even the header, that has two lines with
-// enough commas for a whole row each. To CSV, all that lies between two ditto marks is one cell.
-pub fn clear_blank_rows(text: Str, refuse_joined_rows: Bool = false) -> Text {
-  var lines = text.split('\n').list(), reader = csv.reader(text, ','), header_size: Size? = none
-  while reader.next() {
-    if reader.row.all(cell => cell.is_blank()) {
-      for line in reader.line..=last_line_of_row(reader) { lines[line - 1] = "" }
-    } else if refuse_joined_rows {
-      columns = header_size else reader.row.size
-      header_size = columns
+pub fn clear_blank_rows(text: Str) -> Text {
+  var rows = Rows.new(text)
+  while rows.next_filled() {}
+  rows.cleared_text()
+}
 
-      // Only a quoted cell can run on to another line.
-      if lines[reader.line - 1].has('"') {
-        own = lines[reader.line - 1..last_line_of_row(reader)]
-        if own.size > 1 and own.count(line => line.count(",") >= columns - 1) >= 2 {
-          fail JoinedRows { line: reader.line }
-        }
-      }
-    }
+// Fails at the first row that may be several joined into one, even the header. It also does the
+// work of `clear_blank_rows`, so that the file needn't be read again for that.
+pub fn refuse_joined_and_clear_blank_rows(text: Str) -> Text {
+  var rows = Rows.new(text), header_size: Size? = none
+  while rows.next_filled() {
+    columns = header_size else rows.reader.row.size
+    header_size = columns
+    if rows.is_joined(columns) { fail JoinedRows { line: rows.reader.line } }
   }
 
-  lines.join("\n")
+  rows.cleared_text()
 }
+
+// One pass over a file's rows. In `lines`, the blank rows that it has passed are empty.
+type Rows { reader: csv.Reader, lines: List<Str> }
+
+fn Rows.new(text: Str) -> Rows {
+  Rows { reader: csv.reader(text, ','), lines: text.split('\n').list() }
+}
+
+// Moves to the next row that isn't blank, and empties those on the way. Returns false at the end.
+fn Rows.next_filled(edit self) -> Bool {
+  while @reader.next() {
+    if not @reader.row.all(cell => cell.is_blank()) { return true }
+    for line in @reader.line..=@last_line() { @lines[line - 1] = "" }
+  }
+
+  false
+}
+
+// True if two of this row's lines each have enough commas for a whole row. To CSV, all that lies
+// between two ditto marks is one cell.
+fn Rows.is_joined(self, columns: Size) -> Bool {
+  // Only a quoted cell can run on to another line.
+  if not @lines[@reader.line - 1].has('"') { return false }
+
+  own = @lines[@reader.line - 1..@last_line()]
+  own.size > 1 and own.count(line => line.count(",") >= columns - 1) >= 2
+}
+
+// The line that this row ends on.
+fn Rows.last_line(self) -> Int { @reader.line + @reader.row.sum(cell => cell.count("\n")) }
+
+fn Rows.cleared_text(self) -> Text { @lines.join("\n") }

@@ -9,7 +9,7 @@ test "a blank line inside a quoted cell is part of the cell" {
 
 // The line where the first joined row begins.
 fn joined_at(text: Str) -> Int? {
-  _ = clear_blank_rows(text, refuse_joined_rows: true) catch JoinedRows { line } { return line }
+  _ = refuse_joined_and_clear_blank_rows(text) catch JoinedRows { line } { return line }
   none
 }
 
@@ -34,5 +34,5 @@ test "joined rows are reported before the unclosed quote of a third ditto mark" 
 }
 
 test "a blank row is skipped, whatever commas its lines have" {
-  expect clear_blank_rows("a,b\n,\"\n\",\n1,2", refuse_joined_rows: true) == "a,b\n\n\n1,2"
+  expect refuse_joined_and_clear_blank_rows("a,b\n,\"\n\",\n1,2") == "a,b\n\n\n1,2"
 }
