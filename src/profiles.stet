@@ -1,7 +1,7 @@
 // Reads the file of ambient profiles, which has a row for each hour and a column for each profile.
 import csv
 import ./sheet
-import ./thermal { AirCelsius }
+import ./thermal { AirCelsius, coldest_air }
 import ./window { Window }
 
 pub data Profile { name: Text, ambient: List<AirCelsius> }
@@ -20,17 +20,22 @@ pub ProfileError is Shown {
       :wrong_hour(expected, line) => "hour: must be {expected}, on line {line}"
       :bad_temperature(profile, line) =>
         "{profile}: must be a temperature above -273, on line {line}"
-      :too_cold(profile, line) => "{profile}: must be at least -90 °C, on line {line}"
+      :too_cold(profile, line) => "{profile}: must be at least {coldest_air} °C, on line {line}"
       :too_short(hours, window) =>
         "the profiles last {hours} h, which is less than the {window} h window"
     }
   }
 }
 
+// AirCelsius alone decides what's accepted. A number below it is told that limit, however far below
+// it is. Anything else, such as a word, `nan` or `inf`, isn't a temperature.
 fn parse_air(cell: Str, profile: Str, line: Int) -> AirCelsius {
-  number = cell.trim().to_float() else fail ProfileError.bad_temperature(profile, line)
-  if number < -90.0 { fail ProfileError.too_cold(profile, line) }
-  AirCelsius.of(number) else fail ProfileError.bad_temperature(profile, line)
+  if cell.trim().to_float() is some(number) {
+    if AirCelsius.of(number) is some(air) { return air }
+    if number < coldest_air { fail ProfileError.too_cold(profile, line) }
+  }
+
+  fail ProfileError.bad_temperature(profile, line)
 }
 
 // Returns at least one profile. They all have the file's hours, which the longest window fits in.

@@ -16,7 +16,8 @@ pub type Positive = F64 where 0.0 < it <= F64.max_value(), "must be a number abo
 pub type Celsius = F64 where -273.0 < it <= F64.max_value(), "must be a temperature above -273"
 
 // No colder air has been measured, so a lower number is likely to mark a missing reading.
-pub type AirCelsius = Celsius where it >= -90.0
+pub const coldest_air = -90.0
+pub type AirCelsius = Celsius where it >= coldest_air
 
 // No distribution transformer's oil is slower, so a larger number is likely to be in minutes.
 pub type OilHours = Positive where it <= 24.0, "must be at most 24 hours"
