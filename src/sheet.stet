@@ -31,7 +31,8 @@ pub fn refuse_joined_and_clear_blank_rows(text: Str) -> Text {
   rows.cleared_text()
 }
 
-// One pass over a file's rows. In `lines`, the blank rows that it has passed are empty.
+// One pass over a file's rows. In `lines`, the blank rows that it has passed are empty. The methods
+// that run for each row are inline, since calling them slows the reading of a large file.
 type Rows { reader: csv.Reader, lines: List<Str> }
 
 fn Rows.new(text: Str) -> Rows {
@@ -39,7 +40,7 @@ fn Rows.new(text: Str) -> Rows {
 }
 
 // Moves to the next row that isn't blank, and empties those on the way. Returns false at the end.
-fn Rows.next_filled(edit self) -> Bool {
+inline fn Rows.next_filled(edit self) -> Bool {
   while @reader.next() {
     if not @reader.row.all(cell => cell.is_blank()) { return true }
     for line in @reader.line..=@last_line() { @lines[line - 1] = "" }
@@ -50,7 +51,7 @@ fn Rows.next_filled(edit self) -> Bool {
 
 // True if two of this row's lines each have enough commas for a whole row. To CSV, all that lies
 // between two ditto marks is one cell.
-fn Rows.is_joined(self, columns: Size) -> Bool {
+inline fn Rows.is_joined(self, columns: Size) -> Bool {
   // Only a quoted cell can run on to another line.
   if not @lines[@reader.line - 1].has('"') { return false }
 
