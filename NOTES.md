@@ -22,20 +22,22 @@
 
 ### The files and options
 - Blank rows are skipped, whatever their width, even above the header.
-- A header may run over several lines, since spreadsheets wrap their headings. The transformers' header is checked for joined rows as any row is. Blank rows and the profiles aren't.
+- A row of transformers that runs over several lines is refused if two of them each have enough commas for a whole row, counting those in quotes. That goes for their header too, but not for a blank row or the profiles. Other line breaks in quotes are accepted, even in a header, since spreadsheets wrap their headings.
 - In the transformers' file, a heading's case doesn't matter. Unknown columns are ignored, but no heading can repeat.
 - Ids and profile names can't repeat or be blank, a class can't be blank, and each file needs at least one transformer or profile. A name is blank if it has only Unicode's spaces and zero-width characters, such as U+00A0 and U+200B. Names are compared exactly, apart from the plain spaces around them.
 - Thermal constants and the allowance must be above 0, hot-spot limits above -273 °C, and loads whole numbers from 0.
 - A profile's hours that no outage reaches are checked, and not used.
+- An option that takes a value is refused if it's given twice, even with the same value. Repeating `--kva` or `--stats` does no harm.
 - An hour in `--start` is digits alone, with no sign or space, and `any` is in lower case.
 
 ### The tables
-- Profiles are printed in their file's order, and windows from the shortest, once each.
+- Profiles are printed in their file's order, and windows from the shortest, once each. Under a profile's loads, the `kVA` row comes before the `worst start` row.
+- The warning is one line, which counts the prior loads from 1 to 199 and names the first transformer that has one.
 - A nameplate is written as the other numbers are, so `2.5e1` is 25. Its kVA are worked out exactly from the number in the table's heading. They can be 0, or less than `--min-load` comes to.
 
 ### Memory and time
 - Transformers of one class may have different constants. Only those whose constants agree share trajectories, whatever their nameplates are.
 - The budget covers the remembered trajectories and their bookkeeping. It leaves out the input files, the program itself and the table that it's working on.
-- The budget's K, M and G are powers of 1,024. When it's full, the trajectory that was used longest ago is forgotten.
+- The budget's K, M and G are powers of 1,024. Each trajectory is charged 1K, and the cache itself 8K once it holds any, so a budget below `9K` keeps none. When it's full, the trajectory that was used longest ago is forgotten.
 - With several starts, a trajectory holds each hour's worst of them all. It's charged once, and `--stats` counts it once. Trying the starts one by one to name the worst isn't counted or remembered.
 - A run with several starts shouldn't take longer than a run for each would in all, unless the range is narrow and nearly every trajectory is remembered.
