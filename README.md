@@ -78,7 +78,7 @@ These can give a load that's too high, with no warning:
 
 The proofs are about the program's own simulation. They start from the values that were read, and don't cover a run that panics.
 
-- Each row that's read gets a table, in order, and each cell is worked out from its own transformer, profile and window, with your options. No table rests on an oil time constant above 24 h, or on air below -90 °C.
+- In a finished run, each row that's read gets a table, in order. Each cell is worked out from its own transformer, profile and window, with your options. No table rests on an oil time constant above 24 h, or on air below -90 °C.
 - A printed load is in the range, and passes from every chosen start. One per mille more fails from some start, unless the load is the top of the range. A cell says `none` only if the bottom of the range fails.
 - For one transformer and profile, a longer window never shows a higher load.
 - The starts are the hours that you chose, and an outage meets its starting hour's air first. No table is printed if a start doesn't fit the file. The worst start is the first in the span from which one per mille more fails, or under `none`, from which the bottom of the range does.
