@@ -51,6 +51,8 @@ test "a mistyped heading never changes a transformer's values" (slip: Slip, posi
   expect fleet.transformers == intended.transformers and fleet.designs == intended.designs
 }
 
+const joined_header = "a quotation mark may have joined rows into one, which begins on line 1"
+
 // Whatever the other headings are, no value is assumed for a column that isn't there.
 test "a file that lacks any one column is refused, by that column's name" (other: Text?) {
   var headings = csv.column_names<Row>()
@@ -65,8 +67,20 @@ test "a file that lacks any one column is refused, by that column's name" (other
     _ = cells.remove(column)
   }
 
-  problem = problem_in("{headings.join(",")}\n{cells.join(",")}\n")
-  expect problem.starts_with("{lacking}: there's no column with this name")
+  header = headings.join(",")
+  problem = problem_in(fleet_of([cells.join(",")], header))
+
+  // A heading with line breaks can make the header look like two rows, and that's reported first.
+  if header.lines().count(line => line.count(",") >= headings.size - 1) >= 2 {
+    expect problem == joined_header
+  } else {
+    expect problem.starts_with("{lacking}: there's no column with this name")
+  }
+}
+
+test "a header that looks like two rows is refused as such, even if it lacks a column" {
+  header = fleet_header.replace("prior_load", "\"\n,,,,,,,,,,\"")
+  expect problem_in(fleet_of([t101], header)) == joined_header
 }
 
 test "a design is shared within a class, whatever the limits, and never between classes" {
