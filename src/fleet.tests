@@ -71,10 +71,11 @@ test "a file that lacks any one column is refused, by that column's name" (other
   problem = problem_in(fleet_of([cells.join(",")], header))
 
   // A heading with line breaks can make the header look like two rows, and that's reported first.
-  if header.lines().count(line => line.count(",") >= headings.size - 1) >= 2 {
-    expect problem == joined_header
+  is_joined = header.lines().count(line => line.count(",") >= headings.size - 1) >= 2
+  expect if is_joined {
+    problem == joined_header
   } else {
-    expect problem.starts_with("{lacking}: there's no column with this name")
+    problem.starts_with("{lacking}: there's no column with this name")
   }
 }
 
